@@ -1,0 +1,34 @@
+// The valley is a grid of cells, in rows from the ridge down to the mouth.
+
+pub const columns = 104
+pub const rows = 56
+pub const cell_count = columns * rows
+
+// Cold air is counted in whole liters. A cell covers 100 square meters, so this many liters lie a
+// meter deep on it. Heights use the same unit, so that a depth can be added to one.
+pub const meter = 100_000
+pub const centimeter = meter / 100
+
+pub type Cell = Int where 0 <= it < cell_count
+
+pub fn column_of(cell: Cell) -> Int { cell % columns }
+pub fn row_of(cell: Cell) -> Int { cell / columns }
+
+// It's none outside the valley.
+pub fn cell_at(column: Int, row: Int) -> Cell? {
+  if 0 <= column < columns and 0 <= row < rows { row * columns + column } else { none }
+}
+
+pub fn distance_squared(a: Cell, b: Cell) -> Int {
+  (across, down) = (column_of(a) - column_of(b), row_of(a) - row_of(b))
+  across * across + down * down
+}
+
+// Whether two cells share a side. The end of one row doesn't touch the start of the next.
+pub spec fn share_a_side(a: Cell, b: Cell) -> Bool {
+  (column_of(a) - column_of(b)).abs() + (row_of(a) - row_of(b)).abs() == 1
+}
+
+expect cell_at(3, 2) == 211 and column_of(211) == 3 and row_of(211) == 2
+expect cell_at(columns, 0) is none and cell_at(0, -1) is none
+expect distance_squared(0, 4 * columns + 3) == 25
