@@ -3,7 +3,7 @@ import ./grid { Cell, cell_count, centimeter, meter }
 
 // `chill` is the liters of cold air that a cell makes in one step, for each degree of frost. Long
 // grass keeps the soil's warmth in and so cools fastest, while water hardly cools at all.
-pub table Cover | label: Str     | chill: u8 {
+pub table Cover | label: Str     | chill: Size {
   meadow        | "Long grass"   | 7
   heath         | "Heath"        | 5
   sward         | "Mown grass"   | 3
@@ -24,7 +24,7 @@ pub fn Plot.floor(self) -> Int {
   @ground + (if @has_hedge { hedge_height } else { 0 })
 }
 
-pub fn Plot.chill(self) -> u8 {
+pub fn Plot.chill(self) -> Size {
   if @has_hedge { 0 } else { @cover.chill }
 }
 
