@@ -1,0 +1,53 @@
+test "a seed always gives the same land, and another seed gives other land" {
+  expect lay_out(Terrain(4)) == lay_out(Terrain(4)) and lay_out(Terrain(4)) != lay_out(Terrain(5))
+}
+
+test "every valley has each kind of cover, and orchards of each variety" {
+  terrain = Terrain(each(1..=20))
+  land = lay_out(terrain)
+  trees = old_orchards(terrain, land)
+  for cover in [Cover.meadow, :heath, :sward, :wood, :water] {
+    expect land.count(plot => plot.cover == cover) > 30
+  }
+
+  for variety in Variety.all { expect trees.any(tree => tree.variety == variety) }
+  expect 40 <= trees.size <= 100
+}
+
+// Removes every cell that can be reached from `start` through those in `open`, and counts them.
+fn flood(edit open: Set<Int>, start: Int) -> Int {
+  var pending: List<Int> = [start], count = 0
+  while pending.pop() is some(cell) {
+    if not open.has(cell) { continue }
+    _ = open.swap_remove(cell)
+    count += 1
+    for step in [-1, 1, -grid.columns, grid.columns] { pending.push(cell + step) }
+  }
+
+  count
+}
+
+test "unbroken hedges divide the valley's floor into at least four fields" {
+  terrain = Terrain(each(1..=20))
+  land = lay_out(terrain)
+  var open = Set<Int>(), fields = 0
+  for cell, plot in land {
+    if not plot.has_hedge and terrain.from_brook(place_of(cell)).abs() < 10.0 { open.add(cell) }
+  }
+
+  for cell in 0..cell_count {
+    if flood(edit open, cell) > 50 { fields += 1 }
+  }
+
+  expect fields >= 4
+}
+
+test "a hollow's rim stands over a meter above its floor, all the way round" {
+  terrain = Terrain(each(1..=20))
+  for hollow in terrain.hollows {
+    for k in 0..24 {
+      rim = hollow.center + shading.direction(F32(k) * 0.262) * vec2(1.0, 0.77) * hollow.radius
+      expect terrain.height_at(rim) > terrain.height_at(hollow.center) + 1.0
+    }
+  }
+}
