@@ -3,13 +3,14 @@ import ./grid { Cell, cell_count, centimeter, meter }
 
 // `chill` is the liters of cold air that a cell makes in one step, for each degree of frost. Long
 // grass keeps the soil's warmth in and so cools fastest, while water hardly cools at all.
-pub table Cover | label: Str     | chill: Size {
-  meadow        | "Long grass"   | 7
-  heath         | "Heath"        | 5
-  sward         | "Mown grass"   | 3
-  plowed        | "Plowed earth" | 2
-  wood          | "Woodland"     | 1
-  water         | "Water"        | 0
+// `soil` multiplies a tree's crop, and nothing can be planted where it's 0.
+pub table Cover | label: Str     | chill: Size | soil: Size {
+  meadow        | "Long grass"   | 7           | 1
+  heath         | "Heath"        | 5           | 1
+  sward         | "Mown grass"   | 3           | 2
+  plowed        | "Plowed earth" | 2           | 2
+  wood          | "Woodland"     | 1           | 0
+  water         | "Water"        | 0           | 0
 }
 
 pub const hedge_height = 200 * centimeter

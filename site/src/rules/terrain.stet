@@ -75,7 +75,7 @@ pub fn Terrain.height_at(self, at: Vec2) -> F32 {
 
 // A trough that falls from the ridge to the mouth, with spurs and gullies along its sides.
 fn Terrain.hillside_at(self, at: Vec2) -> F32 {
-  floor = 2.0 + (F32(rows) - at.y) * 0.18 + 4.0 * exp(at.y / -5.0)
+  floor = 2.0 + (F32(rows) - at.y) * 0.14 + 4.0 * exp(at.y / -5.0)
   upland = 1.0 - exp(-(@from_brook(at) / 31.0).powi(2))
   spurs = @ripple(at * vec2(0.7, 1.0), 13.0) * 1.7 + @ripple(at, 6.0) * 0.3
   floor + upland * mix(12.0, 6.5, at.y / F32(rows)) + spurs * (0.1 + upland)

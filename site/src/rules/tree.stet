@@ -4,9 +4,9 @@ import ./grid { Cell, centimeter, meter }
 // The lower a variety blossoms, the more its fruit is worth. `lowest` and `spacing` place a grown
 // tree's boughs, in centimeters, and `baskets` is what a bough in full blossom will bear.
 pub table Variety | label: Str | lowest: Size | spacing: Size | baskets: Size {
-  peach           | "Peach"    | 70           | 55            | 4
-  apple           | "Apple"    | 110          | 65            | 2
-  pear            | "Pear"     | 160          | 75            | 1
+  peach           | "Peach"    | 50           | 45            | 4
+  apple           | "Apple"    | 80           | 50            | 2
+  pear            | "Pear"     | 110          | 55            | 1
 }
 
 pub const bough_count = 3
@@ -40,7 +40,7 @@ pub fn Tree.height_of(self, bough: Bough) -> Int {
 
 // A pool is colder the deeper one goes, for the first meter. This much cold air above a bough
 // kills one unit of its blossom in each step.
-const depth_per_harm = meter / 160
+const depth_per_harm = meter / 250
 
 fn harm(height: Int, depth: Size) -> Int {
   (depth - height).clamp(0, meter).ceil_div(depth_per_harm)

@@ -5,21 +5,21 @@ fn chilled(take tree: Tree, depth: Size, steps: Int) -> Tree {
 
 const apple = Tree(0, :apple, age: grown_age)
 
-expect apple.height_of(0) == 110 * centimeter and apple.height_of(2) == 240 * centimeter
-expect Tree(0, :apple).height_of(0) == 77 * centimeter
+expect apple.height_of(0) == 80 * centimeter and apple.height_of(2) == 180 * centimeter
+expect Tree(0, :apple).height_of(0) == 56 * centimeter
 
 test "cold air that's level with the lowest bough does no harm, however long it lies" {
-  expect chilled(apple, 110 * centimeter, 5000).blossom == apple.blossom
+  expect chilled(apple, 80 * centimeter, 5000).blossom == apple.blossom
 }
 
 test "a pool takes the low blossom, and spares what's above it" {
-  expect chilled(apple, 2 * meter, 100).blossom == [85_600, 96_000, full_blossom]
-  expect chilled(apple, 2 * meter, 3000).blossom == [0, 0, full_blossom]
+  expect chilled(apple, 150 * centimeter, 100).blossom == [82_500, 95_000, full_blossom]
+  expect chilled(apple, 150 * centimeter, 3000).blossom == [0, 0, full_blossom]
 }
 
 test "a pear stands clear of a pool that harms a peach" {
-  expect chilled(Tree(0, :pear, age: 2), 150 * centimeter, 4000).baskets() == 3
-  expect chilled(Tree(0, :peach, age: 2), 150 * centimeter, 4000).baskets() == 4
+  expect chilled(Tree(0, :pear, age: 2), 110 * centimeter, 4000).baskets() == 3
+  expect chilled(Tree(0, :peach, age: 2), 110 * centimeter, 4000).baskets() == 4
   expect Tree(0, :peach, age: 2).baskets() == 12
 }
 
