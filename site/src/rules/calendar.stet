@@ -3,10 +3,10 @@ import ./air { Degrees, Share, whole_share }
 
 // `wind` is the share of the cold air that mixes away in each step.
 pub table Weather | label: Str     | degrees: Degrees | wind: Share {
-  light           | "Light frost"  | 4                | 12
-  keen            | "Keen frost"   | 6                | 10
-  hard            | "Hard frost"   | 10               | 6
-  breezy          | "Breezy frost" | 7                | 70
+  light           | "Light frost"  | 2                | 6
+  keen            | "Keen frost"   | 3                | 4
+  hard            | "Hard frost"   | 5                | 3
+  breezy          | "Breezy frost" | 4                | 35
 }
 
 const forecasts: [Weather; _] = [:keen, :light, :hard, :breezy, :keen, :hard]
@@ -14,7 +14,8 @@ const forecasts: [Weather; _] = [:keen, :light, :hard, :breezy, :keen, :hard]
 // The first year is year 1.
 pub fn weather_in(year: Int) -> Weather { forecasts[(year - 1).floor_mod(forecasts.size)] }
 
-pub const steps_per_second = 60
+// A pool levels itself by one cell in each step, so it takes this many for a gap to drain one.
+pub const steps_per_second = 120
 
 pub const nightfall = 9 * steps_per_second
 pub const first_light = 68 * steps_per_second
@@ -38,7 +39,7 @@ pub fn Weather.degrees_at(self, tick: Tick) -> Degrees {
   @degrees * min(tick, nightfall) / nightfall
 }
 
-const sunshine: Share = whole_share / 40
+const sunshine: Share = whole_share / 80
 
 // The sun burns the fog off, slowly at first.
 pub fn Weather.mixing_at(self, tick: Tick) -> Share {
@@ -49,7 +50,7 @@ pub fn Weather.mixing_at(self, tick: Tick) -> Share {
 
 expect phase_at(nightfall - 1) == :dusk and phase_at(nightfall) == :night
 expect phase_at(first_light) == :dawn and phase_at(sunrise) == :morning
-expect Weather.hard.degrees_at(0) == 0 and Weather.hard.degrees_at(nightfall / 2) == 5
-expect Weather.hard.degrees_at(first_light - 1) == 10 and Weather.hard.degrees_at(first_light) == 0
-expect Weather.keen.mixing_at(first_light) == 10 and Weather.keen.mixing_at(sunrise) == 2500
+expect Weather.hard.degrees_at(0) == 0 and Weather.hard.degrees_at(nightfall / 2) == 2
+expect Weather.hard.degrees_at(first_light - 1) == 5 and Weather.hard.degrees_at(first_light) == 0
+expect Weather.keen.mixing_at(first_light) == 4 and Weather.keen.mixing_at(sunrise) == 1250
 expect weather_in(1) == :keen and weather_in(3) == :hard and weather_in(8) == :light

@@ -40,7 +40,7 @@ pub fn Tree.height_of(self, bough: Bough) -> Int {
 
 // A pool is colder the deeper one goes, for the first meter. This much cold air above a bough
 // kills one unit of its blossom in each step.
-const depth_per_harm = meter / 250
+const depth_per_harm = meter / 125
 
 fn harm(height: Int, depth: Size) -> Int {
   (depth - height).clamp(0, meter).ceil_div(depth_per_harm)

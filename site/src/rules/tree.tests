@@ -13,13 +13,13 @@ test "cold air that's level with the lowest bough does no harm, however long it 
 }
 
 test "a pool takes the low blossom, and spares what's above it" {
-  expect chilled(apple, 150 * centimeter, 100).blossom == [82_500, 95_000, full_blossom]
-  expect chilled(apple, 150 * centimeter, 3000).blossom == [0, 0, full_blossom]
+  expect chilled(apple, 150 * centimeter, 100).blossom == [91_200, 97_500, full_blossom]
+  expect chilled(apple, 150 * centimeter, 6000).blossom == [0, 0, full_blossom]
 }
 
 test "a pear stands clear of a pool that harms a peach" {
-  expect chilled(Tree(0, :pear, age: 2), 110 * centimeter, 4000).baskets() == 3
-  expect chilled(Tree(0, :peach, age: 2), 110 * centimeter, 4000).baskets() == 4
+  expect chilled(Tree(0, :pear, age: 2), 110 * centimeter, 8000).baskets() == 3
+  expect chilled(Tree(0, :peach, age: 2), 110 * centimeter, 8000).baskets() == 4
   expect Tree(0, :peach, age: 2).baskets() == 12
 }
 

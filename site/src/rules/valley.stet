@@ -2,27 +2,36 @@
 import ./air { Air, Stirring }
 import ./calendar { Phase, Tick, Weather, day_length }
 import ./farm
+import ./fans { most_fans }
 import ./flow
-import ./grid { Cell, cell_count }
+import ./grid { Cell }
 import ./land { Land, hedge_height }
 import ./terrain { Terrain }
-import ./tree { Bough, Tree }
+import ./tree { Bough, Tree, Variety }
 
+// The keeper starts with this many saplings, and earns one for every so many baskets of fruit.
+const first_saplings = 8
+const baskets_per_sapling = 80
+
+// `stirring` is worked out from `fans`, and kept because every step needs it.
 pub type Valley {
   pub readonly terrain: Terrain,
   pub readonly land: Land,
   pub readonly air: Air,
   pub readonly trees: List<Tree>,
-  pub readonly stirring: Stirring,
+  pub readonly fans: List<Cell> = [],
+  stirring: Stirring,
+  pub readonly saplings: Int = first_saplings,
   pub readonly year: Int = 1,
   pub readonly tick: Tick = 0,
 }
+  claim @fans.size <= most_fans
 
 pub fn Valley.new(seed: Int) -> Valley {
   terrain = Terrain(seed)
   land = farm.lay_out(terrain)
   trees = farm.old_orchards(terrain, land)
-  Valley { terrain, land, air: Air(), trees, stirring: List.filled(cell_count, 0) }
+  Valley { terrain, land, air: Air(), trees, stirring: fans.stirring([]) }
 }
 
 pub fn Valley.weather(self) -> Weather { calendar.weather_in(@year) }
@@ -58,13 +67,18 @@ pub fn Valley.step(edit self) {
 }
 
 fn Valley.begin_next_spring(edit self) {
+  @saplings += @harvest().saplings()
   @trees = @trees.map(tree => tree.next_spring())
   @air.begin_night()
   (@year, @tick) = (@year + 1, 0)
 }
 
+// ## The harvest
+
 // How the orchards stand. `percent` is the share of all the blossom that's still alive.
 pub data Harvest { trees: Int, survivors: Int, percent: Int, baskets: Int }
+
+pub fn Harvest.saplings(self) -> Int { @baskets / baskets_per_sapling }
 
 pub fn Valley.harvest(self) -> Harvest {
   budded = @trees.size * tree.bough_count * tree.full_blossom
@@ -74,4 +88,101 @@ pub fn Valley.harvest(self) -> Harvest {
     percent: @trees.sum(tree => tree.living_blossom()) * 100 / max(budded, 1),
     baskets: @trees.sum(tree => tree.baskets() * @land[tree.cell].cover.soil),
   }
+}
+
+// ## The keeper's work
+
+pub table Refusal  | message: Str {
+  no_saplings      | "There are no saplings left. A good harvest earns more."
+  no_soil          | "Fruit trees won't grow in woodland or water."
+  no_room          | "There isn't room here."
+  too_wet          | "A fan can't stand in water."
+  no_hedge         | "There's no hedge here to cut."
+  nothing_to_clear | "There's no fruit tree or fan here."
+}
+
+// These are distances between cells, squared.
+const elbow_room = 5
+const shears_reach = 2
+
+// The position in `trees` of the nearest one, if it's within arm's length.
+pub fn Valley.tree_near(self, cell: Cell) -> Int? {
+  nearest = try @trees.min_by(tree => grid.distance_squared(tree.cell, cell))
+  if grid.distance_squared(nearest.cell, cell) > elbow_room { return none }
+  @trees.find(nearest)
+}
+
+fn Valley.fan_near(self, cell: Cell) -> Int? {
+  @fans.find_where(fan => grid.distance_squared(fan, cell) <= elbow_room)
+}
+
+fn Valley.has_room(self, cell: Cell) -> Bool {
+  not @land[cell].has_hedge and @tree_near(cell) is none and @fan_near(cell) is none
+}
+
+pub fn Valley.plant(edit self, cell: Cell, variety: Variety) {
+  claim if fails { identical(self, old self) }
+
+  if @land[cell].cover.soil == 0 { fail Refusal.no_soil }
+  if not @has_room(cell) { fail Refusal.no_room }
+  if @saplings <= 0 { fail Refusal.no_saplings }
+  @trees.push(Tree(cell, variety))
+  @saplings -= 1
+}
+
+// When all the fans are out, the one that has stood longest is moved. A fan's mast is thin enough
+// to stand between trees.
+pub fn Valley.place_fan(edit self, cell: Cell) {
+  claim if fails { identical(self, old self) }
+
+  if @land[cell].cover == :water { fail Refusal.too_wet }
+  if @land[cell].has_hedge or @is_taken(cell) { fail Refusal.no_room }
+  if @fans.size == most_fans { _ = @fans.remove(0) }
+  @fans.push(cell)
+  @stirring = fans.stirring(@fans)
+}
+
+fn Valley.is_taken(self, cell: Cell) -> Bool {
+  @fans.has(cell) or @trees.any(tree => tree.cell == cell)
+}
+
+// Takes away a fan, or else digs up a tree. One that's still a sapling can be planted again.
+pub fn Valley.clear(edit self, cell: Cell) {
+  claim if fails { identical(self, old self) }
+
+  if @fan_near(cell) is some(position) {
+    _ = @fans.remove(position)
+    @stirring = fans.stirring(@fans)
+    return
+  }
+
+  position = @tree_near(cell) else fail Refusal.nothing_to_clear
+  if @trees.remove(position).age == 0 { @saplings += 1 }
+}
+
+// Opens a gap about three cells wide.
+pub fn Valley.cut_gap(edit self, around: Cell) {
+  claim @air == old @air
+
+  var has_cut = false
+  for cell, edit plot in @land {
+    if plot.has_hedge and grid.distance_squared(cell, around) <= shears_reach {
+      (plot.has_hedge, has_cut) = (false, true)
+    }
+  }
+
+  if not has_cut { fail Refusal.no_hedge }
+}
+
+// The work stirs away the air in this cell. Otherwise the hedge would lift it, and so carry it
+// across.
+pub fn Valley.lay_hedge(edit self, cell: Cell) {
+  claim if fails { identical(self, old self) }
+  claim every other: Cell { @air.depths[other] <= (old @air.depths)[other] }
+  claim if succeeds and not (old @land)[cell].has_hedge { @air.depths[cell] == 0 }
+
+  if @land[cell].has_hedge { return }
+  if @is_taken(cell) { fail Refusal.no_room }
+  @air.clear(cell)
+  @land[cell].has_hedge = true
 }

@@ -44,3 +44,109 @@ test "the harvest counts the blossom that's left, and rich soil doubles a crop" 
   valley.trees = []
   expect valley.harvest() == Harvest { trees: 0, survivors: 0, percent: 0, baskets: 0 }
 }
+
+fn Valley.middle_of_hollow(self) -> Cell {
+  cell_under(@terrain.hollows[0].center) else panic("a hollow is inside the valley")
+}
+
+// A valley of bare meadow, with a pond in its first cell.
+fn empty_valley() -> Valley {
+  var valley = Valley(1)
+  for edit plot in valley.land { (plot.cover, plot.has_hedge) = (:meadow, false) }
+  valley.land[0].cover = :water
+  valley.trees = []
+  valley
+}
+
+// A gap can't drain a hollow, so the trees in those are left out.
+fn Valley.blossom_lost_in_fields(self) -> Int {
+  @trees
+    .filter(tree => @terrain.from_hollow(terrain.place_of(tree.cell)) > 1.0)
+    .sum(tree => 3 * 100_000 - tree.living_blossom())
+}
+
+test "gaps along the brook save at least half of the blossom that the fields would lose" {
+  seed = each(1..=3)
+  var tended = Valley(seed), neglected = Valley(seed)
+  for cell in 0..grid.cell_count {
+    if tended.terrain.from_brook(terrain.place_of(cell)).abs() < 3.0 {
+      tended.cut_gap(cell) catch :no_hedge {}
+    }
+  }
+
+  tended.run_until(calendar.sunrise)
+  neglected.run_until(calendar.sunrise)
+  expect tended.blossom_lost_in_fields() < neglected.blossom_lost_in_fields() / 2
+}
+
+test "a fan keeps a hollow's air below a meter" {
+  var valley = Valley(1)
+  cell = valley.middle_of_hollow()
+  valley.place_fan(cell)
+  valley.run_until(calendar.sunrise)
+  expect valley.air.deepest[cell] < meter
+}
+
+test "a fourth fan moves the first, and a fan that's cleared stops stirring" {
+  var valley = empty_valley()
+  for cell in [1010, 2010, 3010, 4010] { valley.place_fan(cell) }
+  expect valley.fans == [2010, 3010, 4010] and valley.stirring[1010] == 0
+
+  valley.clear(3011)
+  expect valley.fans == [2010, 4010] and valley.stirring[3010] == 0 and valley.stirring[4010] > 0
+  expect valley.place_fan(0) fails Refusal.too_wet
+}
+
+test "a tree needs soil, room and a sapling" {
+  var valley = empty_valley()
+  expect valley.plant(0, :pear) fails Refusal.no_soil
+  for k in 0..8 { valley.plant(1000 + 3 * k, :pear) }
+  expect valley.plant(998, :pear) fails Refusal.no_room
+  expect valley.plant(2000, :pear) fails Refusal.no_saplings
+
+  valley.clear(1004)
+  expect not valley.trees.any(tree => tree.cell == 1003) and valley.saplings == 1
+  expect valley.clear(2000) fails Refusal.nothing_to_clear
+}
+
+test "a harvest earns saplings for the next spring" {
+  var valley = Valley(1)
+  valley.run_until(day_length - 1)
+  earned = valley.harvest().baskets / 80
+  valley.step()
+  expect earned > 0 and valley.saplings == 8 + earned
+}
+
+test "a hedge can be laid anywhere but on a tree, and cut three cells at a time" {
+  var valley = empty_valley()
+  valley.plant(999, :apple)
+  expect valley.lay_hedge(999) fails Refusal.no_room
+  for cell in 1000..1005 { valley.lay_hedge(cell) }
+  valley.cut_gap(1002)
+  expect valley.land[1000..1005].map(plot => plot.has_hedge) == [true, false, false, false, true]
+  expect valley.cut_gap(1002) fails Refusal.no_hedge
+  expect valley.plant(1004, :apple) fails Refusal.no_room
+}
+
+type Chore = plant(Variety) | fan | clear | cut | hedge
+
+// The work is kept to a small patch, so that the chores get in each other's way.
+test "whatever the keeper does, no tree or fan ends up in a hedge" (chores: List<(Chore, u8)>) {
+  var valley = empty_valley()
+  for (chore, spot) in chores {
+    cell = 2000 + Int(spot) % 6 + Int(spot) / 6 % 6 * grid.columns
+    match chore {
+      :plant(variety) => valley.plant(cell, variety) catch _ {}
+      :fan => valley.place_fan(cell) catch _ {}
+      :clear => valley.clear(cell) catch _ {}
+      :cut => valley.cut_gap(cell) catch _ {}
+      :hedge => valley.lay_hedge(cell) catch _ {}
+    }
+
+    valley.step()
+  }
+
+  expect valley.trees.all(tree => not valley.land[tree.cell].has_hedge)
+  expect valley.fans.all(fan => not valley.land[fan].has_hedge)
+  expect valley.saplings + valley.trees.size == 8 and valley.stirring == fans.stirring(valley.fans)
+}
