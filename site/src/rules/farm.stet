@@ -31,8 +31,7 @@ fn field_at(terrain: Terrain, at: Vec2) -> Field {
 
 fn cover_at(terrain: Terrain, at: Vec2) -> Cover {
   field = field_at(terrain, at)
-  if terrain.from_brook(at).abs() < 0.6 and at.y > 4.0 { return :water }
-  if terrain.hollows[1].reach(at) < 0.42 { return :water }
+  if terrain.is_water(at) { return :water }
   if field.strip == 0 and field.band > 0 or terrain.from_hollow(at) < 1.0 { return :sward }
   if not field.is_wild() {
     return if field.chance(terrain, 0) < 0.25 { :plowed } else { :meadow }

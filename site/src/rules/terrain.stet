@@ -9,6 +9,11 @@ pub data Hollow { center: Vec2, radius: F32 }
 
 const hollow_depth: F32 = 2.1
 
+// The brook rises in this row, and the pond reaches this far toward the rim of its hollow.
+pub const spring_row: F32 = 4.0
+pub const brook_half_width: F32 = 0.6
+pub const pond_reach: F32 = 0.42
+
 pub type Terrain { seed: Int, pub readonly hollows: List<Hollow> = [] }
 
 pub fn Terrain.new(seed: Int) -> Terrain {
@@ -55,6 +60,13 @@ pub fn Terrain.from_brook(self, at: Vec2) -> F32 { at.x - @brook_at(at.y) }
 // How far a place is from the middle of the nearest hollow, where its rim is 1.
 pub fn Terrain.from_hollow(self, at: Vec2) -> F32 {
   @hollows.map(hollow => hollow.reach(at)).min() else panic("a valley has hollows")
+}
+
+// The same for the one hollow that has a pond.
+pub fn Terrain.from_pond(self, at: Vec2) -> F32 { @hollows[1].reach(at) }
+
+pub fn Terrain.is_water(self, at: Vec2) -> Bool {
+  @from_pond(at) < pond_reach or (@from_brook(at).abs() < brook_half_width and at.y > spring_row)
 }
 
 pub fn Hollow.reach(self, at: Vec2) -> F32 { ((at - @center) * vec2(1.0, 1.3)).length() / @radius }

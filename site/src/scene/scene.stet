@@ -1,0 +1,30 @@
+// Draws a valley, from the sky to the nearest thing in it. A Scene holds only what's on the GPU or
+// is just for show, so a new one can be made at any time.
+import browser
+import graphics as g
+import shading { Camera2d, black }
+import ../rules/valley { Valley }
+import ./ground { Ground }
+import ./light { Light }
+import ./sky
+
+pub type Scene { ground: Ground, time: F64 = 0.0 }
+
+pub fn Scene.new(valley: Valley) -> Scene { Scene { ground: Ground(valley.terrain, valley.land) } }
+
+pub fn Scene.advance(edit self, seconds: F64) { @time += seconds }
+
+pub fn Scene.draw(self, canvas: HTMLCanvasElement, valley: Valley, camera: Camera2d) {
+  frame = g.Frame.new(canvas)
+  light = Light(valley.tick, F32(@time))
+  pixel_size = camera.size.y / F32(frame.height)
+  frame.render_to_screen(black, (edit pass) => {
+    pass.camera = camera
+    pass.fill(pixel => {
+      at = pixel.position_2d()
+      if at.y > 0.0 { black } else { sky.color_at(at, light, pixel_size) }
+    })
+
+    @ground.draw(edit pass, light)
+  })
+}
