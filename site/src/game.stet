@@ -2,10 +2,19 @@
 import ./rules/calendar { steps_per_second }
 import ./rules/valley { Valley }
 
-pub var valley = Valley(1)
+// A valley is first seen a little after nightfall, when there's already fog to watch.
+const opening_tick = 13 * steps_per_second
+
+pub var valley = opened(1)
 
 // The time that has passed since the last step, as a fraction of one.
 var unspent = 0.0
+
+fn opened(seed: Int) -> Valley {
+  var fresh = Valley(seed)
+  for _ in 0..opening_tick { fresh.step() }
+  fresh
+}
 
 pub fn advance(seconds: F64) {
   @unspent += seconds * F64(steps_per_second)

@@ -46,7 +46,8 @@ test "a hollow's rim stands over a meter above its floor, all the way round" {
   terrain = Terrain(each(1..=20))
   for hollow in terrain.hollows {
     for k in 0..24 {
-      rim = hollow.center + shading.direction(F32(k) * 0.262) * vec2(1.0, 0.77) * hollow.radius
+      outward = shading.direction(F32(k) * 0.262)
+      rim = hollow.center + outward / hollow.reach(hollow.center + outward)
       expect terrain.height_at(rim) > terrain.height_at(hollow.center) + 1.0
     }
   }

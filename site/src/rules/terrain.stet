@@ -69,7 +69,12 @@ pub fn Terrain.is_water(self, at: Vec2) -> Bool {
   @from_pond(at) < pond_reach or (@from_brook(at).abs() < brook_half_width and at.y > spring_row)
 }
 
-pub fn Hollow.reach(self, at: Vec2) -> F32 { ((at - @center) * vec2(1.0, 1.3)).length() / @radius }
+// Its center doubles as a random seed, so that each hollow is lopsided in its own way.
+pub fn Hollow.reach(self, at: Vec2) -> F32 {
+  offset = (at - @center) * vec2(1.0, 1.25)
+  lobes = noise(offset.normalize_or_zero() * 1.1 + @center)
+  offset.length() / (@radius * mix(0.78, 1.25, lobes))
+}
 
 pub fn Terrain.height_at(self, at: Vec2) -> F32 {
   var height = @hillside_at(at)

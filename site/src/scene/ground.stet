@@ -7,6 +7,7 @@ import shading as s {
 import ../rules/grid { columns, rows }
 import ../rules/land { Cover, Land }
 import ../rules/terrain { Terrain, brook_half_width, pond_reach, spring_row }
+import ./air_map { AirMap }
 import ./light { Light }
 import ./paint { billows, speck_near }
 import ./picture
@@ -21,14 +22,17 @@ const sheet_rows = rows + 6
 const shaded_cell_width: F32 = 0.7
 
 // `covers` has a pixel for each cell, with a channel for each cover that isn't long grass.
-pub type Ground { pub readonly sheet: g.Mesh<Knot>, covers: g.Texture }
+pub type Ground { pub readonly sheet: g.Mesh<Knot>, heights: g.Grid<F32>, covers: g.Texture }
 
 pub fn Ground.new(terrain: Terrain, land: Land) -> Ground {
   knots = List.filled_by(
     columns * sheet_rows,
     k => knot_at(terrain, vec2(F32(k % columns), F32(k / columns))),
   )
+  var heights = g.Grid.filled(columns, rows, F32(0))
+  heights.cells = gpu.Buffer.of(land.map(plot => picture.meters(plot.ground)))
   Ground {
+    heights,
     sheet: g.Mesh { vertices: gpu.Buffer.of(knots), indices: gpu.Buffer.of(triangles()) },
     covers: g.create_texture(
       land.map(plot => channels_of(plot.cover).to_bytes()),
@@ -37,6 +41,9 @@ pub fn Ground.new(terrain: Terrain, land: Land) -> Ground {
     ),
   }
 }
+
+// This is for shaders. On the CPU, ask the terrain.
+pub fn Ground.height_at(self, place: Vec2) -> F32 { @heights.sample(picture.uv_of(place), s.mix) }
 
 fn knot_at(terrain: Terrain, place: Vec2) -> Knot {
   height = terrain.height_at(place)
@@ -75,7 +82,7 @@ table channels_of(cover: Cover) -> Rgba {
 
 pub const sheet_options = g.PipelineOptions { blend: :alpha, depth: :ignore, cull: :neither }
 
-pub fn Ground.draw(self, edit pass: g.RenderPass, light: Light) {
+pub fn Ground.draw(self, edit pass: g.RenderPass, air: AirMap, light: Light) {
   camera = pass.camera
   pass.draw_triangles(
     @sheet,
@@ -87,17 +94,19 @@ pub fn Ground.draw(self, edit pass: g.RenderPass, light: Light) {
       normal: knot.normal,
       uv: vec2(knot.from_brook, knot.from_pond),
     },
-    (pixel, _) => color_at(pixel, @covers, light).opaque(),
+    (pixel, _) => color_at(pixel, @covers, air, light).opaque(),
   )
 }
 
-fn color_at(pixel: g.Fragment, covers: g.Texture, light: Light) -> Rgb {
+fn color_at(pixel: g.Fragment, covers: g.Texture, air: AirMap, light: Light) -> Rgb {
   place = pixel.position.xy()
-  (patches, grain) = (billows(place * 0.22), billows(place * vec2(3.4, 2.2)))
+  (patches, grain) = (billows(place * 0.22), billows(place * vec2(3.8, 3.0)))
 
   // Reading the covers from a little way off hides the corners of their cells.
   wander = vec2(noise(place * 0.9), noise(place * 0.9 + 40.0)) - 0.5
-  color = field_color(place, covers.sample(picture.uv_of(place + wander)), patches, grain)
+  field = field_color(place, covers.sample(picture.uv_of(place + wander)), patches, grain)
+  frost = frost_cover(air.at(place + wander).deepest, grain, light)
+  color = field.mix(frost_color(place, grain, light), frost)
   exposure = saturate(pixel.normal.normalize_or_zero().dot(light.source) * 1.35 - 0.1)
   shore = from_shore(place, pixel.uv.x, pixel.uv.y) + (grain - 0.5) * 0.3
   bank = light.shade(color * (0.55 + 0.45 * smoothstep(0.0, 0.7, shore)), exposure)
@@ -120,6 +129,17 @@ fn field_color(place: Vec2, covers: Rgba, patches: F32, grain: F32) -> Rgb {
     .mix(plowed, smoothstep(0.4, 0.6, covers.g))
     .mix(heath, smoothstep(0.1, 0.9, covers.b))
     .mix(wood, smoothstep(0.1, 0.9, covers.a))
+}
+
+// The deeper the cold air lay, the whiter the frost. It takes the tips of the grass first.
+fn frost_cover(deepest: F32, grain: F32, light: Light) -> F32 {
+  smoothstep(0.0, 1.9, deepest * light.frost * (0.45 + grain * 1.1)).pow(0.7) * 0.95
+}
+
+fn frost_color(place: Vec2, grain: F32, light: Light) -> Rgb {
+  crystal = speck_near(place * vec2(2.0, 1.4))
+  flash = saturate(sin(light.time * 2.2 + crystal.chance * 400.0)).powi(14)
+  rgb(0.6, 0.7, 0.86) * (0.82 + grain * 0.36 + smoothstep(0.2, 0.0, crystal.distance) * flash * 2.5)
 }
 
 // About how many cells it is to the water's edge. It's negative in the water.

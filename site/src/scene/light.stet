@@ -112,7 +112,7 @@ pub fn Light.shade(self, color: Rgb, exposure: F32) -> Rgb {
 
 // The far end of the valley fades toward the color of the sky.
 pub fn Light.hazed(self, color: Rgb, row: F32) -> Rgb {
-  color.mix(@palette.horizon.mix(@palette.zenith, 0.55), smoothstep(26.0, -8.0, row) * 0.2)
+  color.mix(@palette.horizon.mix(@palette.zenith, 0.75), smoothstep(22.0, -8.0, row) * 0.16)
 }
 
 test "the light is the same at the end of one day as at the start of the next" {

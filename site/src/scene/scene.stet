@@ -4,17 +4,23 @@ import browser
 import graphics as g
 import shading { Camera2d, black }
 import ../rules/valley { Valley }
+import ./air_map { AirMap }
+import ./fog
 import ./ground { Ground }
 import ./light { Light }
 import ./sky
+import ./wisps
 
-pub type Scene { ground: Ground, time: F64 = 0.0 }
+pub type Scene { ground: Ground, air: AirMap, time: F64 = 0.0 }
 
-pub fn Scene.new(valley: Valley) -> Scene { Scene { ground: Ground(valley.terrain, valley.land) } }
+pub fn Scene.new(valley: Valley) -> Scene {
+  Scene { ground: Ground(valley.terrain, valley.land), air: AirMap() }
+}
 
 pub fn Scene.advance(edit self, seconds: F64) { @time += seconds }
 
 pub fn Scene.draw(self, canvas: HTMLCanvasElement, valley: Valley, camera: Camera2d) {
+  @air.update(valley)
   frame = g.Frame.new(canvas)
   light = Light(valley.tick, F32(@time))
   pixel_size = camera.size.y / F32(frame.height)
@@ -25,6 +31,8 @@ pub fn Scene.draw(self, canvas: HTMLCanvasElement, valley: Valley, camera: Camer
       if at.y > 0.0 { black } else { sky.color_at(at, light, pixel_size) }
     })
 
-    @ground.draw(edit pass, light)
+    @ground.draw(edit pass, @air, light)
+    fog.draw(edit pass, @ground, @air, light)
+    wisps.draw(edit pass, @ground, @air, light)
   })
 }

@@ -28,7 +28,8 @@ fn stars(at: Vec2, light: Light, pixel: F32) -> Rgb {
   star = speck_near(at * 0.9 - vec2(light.moon_at.x * 0.1, 0.0))
   twinkle = 0.75 + 0.25 * sin(light.time * 2.0 + star.chance * 900.0)
   rgb(0.8, 0.85, 1.0) * (
-    smoothstep(0.04 + pixel, 0.0, star.distance) * star.chance.powi(14) * twinkle * light.night * 2.0
+    smoothstep(0.04 + pixel, 0.0, star.distance) * star.chance.powi(14) * twinkle * light.night
+      * 2.0
   )
 }
 
