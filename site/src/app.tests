@@ -1,6 +1,8 @@
 import shading { vec2 }
 import test_tabs { css, open_tab, wait }
-import ./viewer { brightness, color_of, open_valley, pass_time }
+import ./viewer {
+  brightness, color_of, count_around, is_icy, is_leafy, is_pink, open_valley, pass_time,
+}
 
 with test_tabs
 
@@ -11,17 +13,28 @@ test "without a GPU, the page says what it needs" {
 }
 
 // These places are in the first valley.
-const hollow = vec2(88.6, 34.5)
-const behind_hedge = vec2(57.0, 44.0)
-const below_hedge = vec2(52.0, 49.5)
+const hollow = vec2(93.0, 34.5)
+const behind_hedge = vec2(57.0, 42.0)
+const below_hedge = vec2(68.0, 49.5)
 const hillside = vec2(92.0, 12.0)
+const last_hedge = vec2(60.0, 46.0)
+const high_peach = vec2(78.0, 38.0)
+const middling_peach = vec2(51.0, 41.0)
+const low_peach = vec2(66.0, 44.0)
 
-test "the night sky is dark blue, with a moon in it" {
+// How far above its foot a grown peach's lowest and highest boughs are drawn.
+const low_bough: F32 = 0.82
+const high_bough: F32 = 2.3
+
+test "the night sky is dark blue, with a moon in it and trees against it" {
   set_time_limit(2m)
   tab = open_valley()
   sky = tab.color_at(css("canvas"), 700.0, 30.0)
   expect brightness(sky) < 70 and sky.b > sky.r + 20
   expect brightness(tab.color_at(css("canvas"), 300.0, 43.0)) > 190
+
+  // The wood at the head of the valley hides the far hills.
+  expect count_around(tab, vec2(49.0, 0.0), 1.2, color => color.b < 85) > 10
 }
 
 test "fog gathers in a hollow and behind a hedge, and leaves the hillside clear" {
@@ -34,7 +47,26 @@ test "fog gathers in a hollow and behind a hedge, and leaves the hillside clear"
   expect brightness(color_of(tab, below_hedge)) < 80 and brightness(color_of(tab, hillside)) < 90
 }
 
-test "morning shows white frost where the fog lay, and the fields in their own colors" {
+test "a hedge stands dark against the fog behind it, until the fog pours over it" {
+  set_time_limit(3m)
+  tab = open_valley()
+  pass_time(tab, 8s)
+  expect count_around(tab, last_hedge, 0.9, is_leafy) == 15
+  pass_time(tab, 35s)
+  expect count_around(tab, last_hedge, 0.9, color => brightness(color) > 110) > 7
+}
+
+test "buds are pink by night, and turn blue only on the boughs that the cold has reached" {
+  set_time_limit(2m)
+  tab = open_valley()
+  expect count_around(tab, low_peach, low_bough, is_pink) > 3
+  pass_time(tab, 9s)
+  expect count_around(tab, low_peach, low_bough, is_icy) > 3
+  expect count_around(tab, low_peach, high_bough, is_pink) > 3
+  expect count_around(tab, high_peach, low_bough, is_pink) > 3
+}
+
+test "morning shows white frost where the fog lay, and blossom where it didn't reach" {
   set_time_limit(3m)
   tab = open_valley()
   pass_time(tab, 72s)
@@ -45,5 +77,10 @@ test "morning shows white frost where the fog lay, and the fields in their own c
   brook = color_of(tab, vec2(42.2, 8.0))
   expect grass.g > grass.r and grass.g > grass.b + 30
   expect earth.r > earth.g and brightness(earth) < 130
-  expect brook.b > 150
+  expect brook.b > 150 and brook.b > brook.r
+
+  expect count_around(tab, high_peach, low_bough, is_pink) > 10
+  expect count_around(tab, middling_peach, high_bough, is_pink) > 10
+  expect count_around(tab, middling_peach, low_bough, is_pink) == 0
+  expect count_around(tab, low_peach, high_bough, is_pink) == 0
 }

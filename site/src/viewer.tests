@@ -40,3 +40,23 @@ pub fn color_of(tab: BrowserTab, place: Vec2, above: F32 = 0.0) -> TestColor {
 }
 
 pub fn brightness(color: TestColor) -> Int { (Int(color.r) + color.g + color.b) / 3 }
+
+// How many of 15 pixels in a small patch have the color that's wanted. Leaves and blossom are full
+// of gaps, so one pixel wouldn't do.
+pub fn count_around(tab: BrowserTab, place: Vec2, above: F32, is_wanted: fn(TestColor) -> Bool) -> Int {
+  (x, y) = pixel_of(place, above: above)
+  var count = 0
+  for down in -1..=1 {
+    for across in -2..=2 {
+      if is_wanted(tab.color_at(css("canvas"), x + F64(across) * 2.0, y + F64(down))) { count += 1 }
+    }
+  }
+
+  count
+}
+
+pub fn is_pink(color: TestColor) -> Bool { Int(color.r) > Int(color.g) + 40 and color.b > color.g }
+
+pub fn is_icy(color: TestColor) -> Bool { Int(color.b) > Int(color.r) + 70 and color.b > 190 }
+
+pub fn is_leafy(color: TestColor) -> Bool { color.g > color.r and brightness(color) < 110 }

@@ -107,7 +107,7 @@ fn color_at(pixel: g.Fragment, covers: g.Texture, air: AirMap, light: Light) -> 
   field = field_color(place, covers.sample(picture.uv_of(place + wander)), patches, grain)
   frost = frost_cover(air.at(place + wander).deepest, grain, light)
   color = field.mix(frost_color(place, grain, light), frost)
-  exposure = saturate(pixel.normal.normalize_or_zero().dot(light.source) * 1.35 - 0.1)
+  exposure = saturate(pixel.normal.normalize_or_zero().dot(light.source) * 1.4 - 0.2)
   shore = from_shore(place, pixel.uv.x, pixel.uv.y) + (grain - 0.5) * 0.3
   bank = light.shade(color * (0.55 + 0.45 * smoothstep(0.0, 0.7, shore)), exposure)
   light.hazed(bank.mix(water_color(place, light), smoothstep(0.06, -0.06, shore)), place.y)
@@ -121,7 +121,7 @@ fn field_color(place: Vec2, covers: Rgba, patches: F32, grain: F32) -> Rgb {
     rgb(0.08, 0.19, 0.06).mix(rgb(0.17, 0.27, 0.07), patches) * (0.75 + mowing * 0.1 + grain * 0.4)
   plowed = rgb(0.17, 0.105, 0.07) * (0.65 + furrows * 0.2 + grain * 0.6)
   heather = smoothstep(0.42, 0.62, patches * 0.6 + grain * 0.4)
-  heath = rgb(0.17, 0.19, 0.08).mix(rgb(0.15, 0.115, 0.1), heather) * (0.6 + grain * 0.8)
+  heath = rgb(0.15, 0.2, 0.06).mix(rgb(0.17, 0.12, 0.085), heather) * (0.6 + grain * 0.8)
   wood = rgb(0.07, 0.1, 0.05) * (0.5 + grain)
 
   meadow
@@ -151,6 +151,6 @@ fn from_shore(place: Vec2, from_brook: F32, from_pond: F32) -> F32 {
 fn water_color(place: Vec2, light: Light) -> Rgb {
   ripples = noise(vec2(place.x * 1.6, place.y * 3.5 - light.time * 1.3))
     * noise(vec2(place.x * 2.3 + 9.0, place.y * 5.0 + light.time * 0.4))
-  light.palette.zenith.mix(light.palette.horizon, 0.35) * 0.7
-    + light.palette.beam * (0.08 + smoothstep(0.25, 0.9, ripples) * 0.5)
+  light.palette.zenith.mix(light.palette.horizon, 0.15) * rgb(0.45, 0.65, 0.8)
+    + light.palette.beam * (0.04 + smoothstep(0.25, 0.9, ripples) * 0.5)
 }

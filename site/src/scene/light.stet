@@ -94,7 +94,7 @@ pub fn Light.new(tick: Tick, time: F32) -> Light {
   Light {
     time,
     palette: palette_at(tick),
-    source: vec3(mix(crossing * 0.5 - 0.85, -0.85, morning), -0.15, 0.6).normalize_or_zero(),
+    source: vec3(mix(crossing * 0.5 - 0.85, -0.85, morning), 0.2, 0.55).normalize_or_zero(),
     moon_at: vec2(mix(30.0, 80.0, crossing), -19.0 + (crossing * 2.0 - 0.9).powi(2) * 5.0),
     sun_at: vec2(44.0 + climb * 12.0, -2.0 - climb * 32.0),
     night: between(second, nightfall, tick) * (1.0 - morning),

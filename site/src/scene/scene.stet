@@ -1,10 +1,13 @@
 // Draws a valley, from the sky to the nearest thing in it. A Scene holds only what's on the GPU or
 // is just for show, so a new one can be made at any time.
 import browser
+import gpu
 import graphics as g
 import shading { Camera2d, black }
 import ../rules/valley { Valley }
 import ./air_map { AirMap }
+import ./cast
+import ./figures/figure
 import ./fog
 import ./ground { Ground }
 import ./light { Light }
@@ -21,6 +24,7 @@ pub fn Scene.advance(edit self, seconds: F64) { @time += seconds }
 
 pub fn Scene.draw(self, canvas: HTMLCanvasElement, valley: Valley, camera: Camera2d) {
   @air.update(valley)
+  figures = gpu.Buffer.of(cast.figures_in(valley))
   frame = g.Frame.new(canvas)
   light = Light(valley.tick, F32(@time))
   pixel_size = camera.size.y / F32(frame.height)
@@ -32,7 +36,9 @@ pub fn Scene.draw(self, canvas: HTMLCanvasElement, valley: Valley, camera: Camer
     })
 
     @ground.draw(edit pass, @air, light)
+    figure.draw_shadows(edit pass, figures, light)
     fog.draw(edit pass, @ground, @air, light)
     wisps.draw(edit pass, @ground, @air, light)
+    figure.draw(edit pass, figures, light, pixel_size)
   })
 }

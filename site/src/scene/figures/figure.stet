@@ -1,0 +1,82 @@
+// Anything that stands upright in the valley. Figures are all drawn by one shader, from far to
+// near.
+import gpu
+import graphics as g
+import shading { Quad, Rgba, Vec2, rgb, smoothstep, vec2 }
+import ../fog
+import ../light { Light }
+import ./brush { Brush }
+import ./fruit_tree { FruitTree }
+import ./greenery
+
+pub type Shape = bush(spill: F32) | oak | fir | fruit_tree(FruitTree)
+
+// Half the width of the box that a shape is painted in, and its height, in meters.
+table extent_of(shape: Shape) -> Vec2 {
+  :bush(_)       => vec2(1.3, 2.2)
+  :oak           => vec2(1.85, 4.15)
+  :fir           => vec2(1.4, 4.9)
+  :fruit_tree(_) => vec2(1.4, 2.8)
+}
+
+// The box goes this far below the ground, since a round bush does.
+const footing: F32 = 0.35
+
+// `foot` is in the picture, where a meter of the figure is `scale` units long. `seed` is its own
+// number from 0 to 1, and `fog` is the depth of the cold air that it stands in.
+pub data Figure { shape: Shape, row: F32, foot: Vec2, scale: F32, seed: F32, fog: F32 = 0.0 }
+
+pub fn draw_shadows(edit pass: g.RenderPass, figures: gpu.Buffer<Figure>, light: Light) {
+  pass.draw_quads(
+    figures,
+    :alpha,
+    figure => {
+      size = extent_of(figure.shape) * figure.scale
+      center = figure.foot + vec2(light.source.x * size.y * -0.22, 0.12)
+      Quad { center, across: vec2(size.x * 1.15, 0.15), down: vec2(0, size.x * 0.45) }
+    },
+    (pixel, _) => {
+      (light.palette.ambient * 0.03).with_alpha(
+        smoothstep(0.5, 0.12, (pixel.uv - 0.5).length()) * 0.5
+      )
+    },
+  )
+}
+
+// `pixel_size` is in the picture's units.
+pub fn draw(edit pass: g.RenderPass, figures: gpu.Buffer<Figure>, light: Light, pixel_size: F32) {
+  pass.draw_quads(
+    figures,
+    :premultiplied,
+    figure => figure.quad(),
+    (pixel, figure) => figure.color_at(pixel.position_2d(), light, pixel_size),
+  )
+}
+
+fn Figure.quad(self) -> Quad {
+  extent = extent_of(@shape)
+  Quad {
+    center: @foot - vec2(0, (extent.y - footing) / 2.0 * @scale),
+    across: vec2(extent.x * @scale, 0),
+    down: vec2(0, (extent.y + footing) / 2.0 * @scale),
+  }
+}
+
+fn Figure.color_at(self, point: Vec2, light: Light, pixel_size: F32) -> Rgba? {
+  at = (point - @foot) * vec2(1, -1) / @scale
+  var brush = Brush { at, edge: pixel_size * 0.7 / @scale, light }
+  match @shape {
+    :bush(spill) => greenery.paint_bush(edit brush, @seed, spill, point)
+    :oak => greenery.paint_oak(edit brush, @seed)
+    :fir => greenery.paint_fir(edit brush, @seed)
+    :fruit_tree(tree) => tree.paint(edit brush, @seed, @fog)
+  }
+
+  if brush.paint.a < 0.003 { return none }
+
+  // Whatever is below the top of the fog fades into the fog that's drawn behind it.
+  sunk = smoothstep(-0.15, 1.1, @fog - at.y) * smoothstep(0.1, 0.9, @fog)
+  color =
+    light.hazed(brush.paint.rgb() / brush.paint.a, @row).mix(fog.color(light) * 0.8, sunk * 0.4)
+  color.opaque() * (brush.paint.a * (1.0 - sunk * 0.42))
+}

@@ -1,0 +1,94 @@
+// A fruit tree. Each bough is drawn at the height that the rules give it, with as many clusters of
+// blossom as it has left, so a frosted tree is bare below and flowers above.
+import shading { Rgb, Vec2, Vec3, fract, mix, noise, rgb, saturate, sin, smoothstep, vec2, vec3 }
+import ../../rules/tree { Tree, Variety, bough_count, full_blossom }
+import ../light { Light }
+import ../picture { meters }
+import ./brush { Brush }
+
+pub table petal_color(variety: Variety) -> Rgb {
+  :peach => rgb(1.0, 0.27, 0.42)
+  :apple => rgb(1.0, 0.6, 0.66)
+  :pear  => rgb(0.98, 0.93, 0.72)
+}
+
+const bark = rgb(0.085, 0.05, 0.04)
+const withered = rgb(0.16, 0.085, 0.04)
+const ice = rgb(0.2, 0.85, 1.7)
+const clusters_per_bough = 9
+
+// Lengths are in meters, and `alive` has each bough's share of living blossom.
+pub data FruitTree { lowest: F32, spacing: F32, spread: F32, alive: Vec3, petals: Rgb }
+
+pub fn FruitTree.of(tree: Tree) -> FruitTree {
+  FruitTree {
+    lowest: meters(tree.height_of(0)),
+    spacing: meters(tree.height_of(1) - tree.height_of(0)),
+    spread: F32(tree.stature()) / 100.0,
+    alive: vec3(F32(tree.blossom[0]), F32(tree.blossom[1]), F32(tree.blossom[2]))
+      / F32(full_blossom),
+    petals: petal_color(tree.variety),
+  }
+}
+
+// `fog` is the depth of the cold air around it.
+pub fn FruitTree.paint(self, edit brush: Brush, seed: F32, fog: F32) {
+  brush.light = warmed(brush.light)
+  brush.at.x += sin(brush.light.time * 0.9 + seed * 40.0) * brush.at.y * 0.012
+  top = vec2(seed * 0.2 - 0.1, @lowest + @spacing * 2.1)
+  brush.fill(brush.from_limb(vec2(0, 0), top, 0.09 * @spread, 0.02), bark, 0.4)
+
+  for level in 0..bough_count {
+    height = @lowest + @spacing * F32(level)
+    if (brush.at.y - height).abs() > 0.65 { continue }
+    bough = Bough {
+      tip: vec2((0.95 - F32(level * level) * 0.125) * @spread, height),
+      alive: @alive.component(level),
+      seed: seed + F32(level) * 0.37,
+    }
+
+    // Blossom that's under the cold air shivers with blue light.
+    shiver = if fog > height {
+      0.8 + 0.2 * sin(brush.light.time * 6.0 + seed * 30.0)
+    } else {
+      F32(0)
+    }
+
+    bough.paint_branches(edit brush)
+    bough.paint_blossom(edit brush, @petals.mix(ice, shiver), @spread)
+  }
+}
+
+// Moonlight alone would turn every bud blue, and that color is kept for those that are freezing.
+fn warmed(take light: Light) -> Light {
+  light.palette.ambient += rgb(0.3, 0.22, 0.14) * light.night
+  light.night = 0.0
+  light
+}
+
+// A bough has a branch on each side of the trunk, and `tip` is the end of the right one.
+data Bough { tip: Vec2, alive: F32, seed: F32 }
+
+fn Bough.paint_branches(self, edit brush: Brush) {
+  for side in [F32(-1), 1] {
+    rise = fract(@seed * 13.0 + side * 0.3) * 0.16
+    elbow = vec2(@tip.x * 0.55 * side, @tip.y - 0.2 + rise)
+    inner = brush.from_limb(vec2(0, @tip.y - 0.38 + rise), elbow, 0.045, 0.03)
+    outer = brush.from_limb(elbow, vec2(@tip.x * side, @tip.y + 0.2 - rise), 0.03, 0.012)
+    twig = brush.from_limb(elbow, elbow + vec2((rise - 0.1) * side, 0.33), 0.022, 0.01)
+    brush.fill(min(inner, min(outer, twig)), bark, 0.4)
+  }
+}
+
+fn Bough.paint_blossom(self, edit brush: Brush, color: Rgb, spread: F32) {
+  bloom = brush.light.bloom
+  florets = noise(brush.at * 11.0 + @seed * 80.0) * 0.6 + noise(brush.at * 23.0) * 0.4 - 0.5
+  for cluster in 0..clusters_per_bough {
+    // Stepping by irrational fractions scatters the clusters without leaving gaps.
+    scatter = (vec2(0.618, 0.764) * F32(cluster) + vec2(1, 5) * @seed).map(fract)
+    center = vec2((scatter.x * 2.0 - 1.0) * @tip.x, @tip.y + (scatter.y - 0.45) * 0.34)
+    life = saturate(@alive * F32(clusters_per_bough) - F32(clusters_per_bough - 1 - cluster))
+    radius = mix(0.05, mix(0.145, 0.29, bloom) * spread, life)
+    brush.ball(center, radius, withered.mix(color, life), florets * mix(1.2, 0.7, bloom))
+  }
+}
