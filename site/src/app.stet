@@ -2,7 +2,10 @@
 import browser
 import gpu
 import graphics
+import widgets/toasts
 import ./game
+import ./hand
+import ./panels/toolbar { Toolbar }
 import ./scene/camera
 import ./scene/scene { Scene }
 
@@ -43,17 +46,24 @@ task play {
       canvas,
       game.valley,
       camera.whole_view(F32(canvas.width) / F32(max(canvas.height, 1))),
+      hand.marker(),
     )
   }
 }
 
 view Page() {
-  <main>
+  <main class="dark">
     <canvas
       role="img"
       aria-label="An orchard valley by moonlight, where cold air pools behind the hedges as fog."
       on.mount={@screen = element}
+      on.pointerdown={hand.press(event)}
+      on.pointermove={hand.move(event)}
+      on.pointerup={hand.lift(event)}
+      on.pointercancel={hand.cancel(event)}
+      on.pointerleave={hand.leave()}
     ></canvas>
-    if @has_gpu == false { <p>"This page needs WebGPU."</p> }
+    if @has_gpu == false { <p class="notice">"This page needs WebGPU."</p> } else { <Toolbar/> }
+    <toasts.ToastList/>
   </main>
 }

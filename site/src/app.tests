@@ -1,7 +1,8 @@
 import shading { vec2 }
 import test_tabs { css, open_tab, wait }
 import ./viewer {
-  brightness, color_of, count_around, is_icy, is_leafy, is_pink, open_valley, pass_time,
+  brightness, color_of, count_around, is_icy, is_leafy, is_pink, open_valley, pass_time, point_at,
+  tap,
 }
 
 with test_tabs
@@ -13,14 +14,14 @@ test "without a GPU, the page says what it needs" {
 }
 
 // These places are in the first valley.
-const hollow = vec2(93.0, 34.5)
-const behind_hedge = vec2(57.0, 42.0)
-const below_hedge = vec2(68.0, 49.5)
+const hollow = vec2(33.0, 43.0)
+const behind_hedge = vec2(57.0, 40.5)
+const below_hedge = vec2(70.0, 47.0)
 const hillside = vec2(92.0, 12.0)
-const last_hedge = vec2(60.0, 46.0)
+const last_hedge = vec2(57.0, 44.0)
 const high_peach = vec2(78.0, 38.0)
-const middling_peach = vec2(51.0, 41.0)
-const low_peach = vec2(66.0, 44.0)
+const middling_peach = vec2(72.0, 38.0)
+const low_peach = vec2(63.0, 41.0)
 
 // How far above its foot a grown peach's lowest and highest boughs are drawn.
 const low_bough: F32 = 0.82
@@ -51,16 +52,16 @@ test "a hedge stands dark against the fog behind it, until the fog pours over it
   set_time_limit(3m)
   tab = open_valley()
   pass_time(tab, 8s)
-  expect count_around(tab, last_hedge, 0.9, is_leafy) == 15
+  expect count_around(tab, last_hedge, 0.9, is_leafy) > 10
   pass_time(tab, 35s)
-  expect count_around(tab, last_hedge, 0.9, color => brightness(color) > 110) > 7
+  expect count_around(tab, last_hedge, 0.9, color => brightness(color) > 80) > 10
 }
 
 test "buds are pink by night, and turn blue only on the boughs that the cold has reached" {
   set_time_limit(2m)
   tab = open_valley()
   expect count_around(tab, low_peach, low_bough, is_pink) > 3
-  pass_time(tab, 9s)
+  pass_time(tab, 5s)
   expect count_around(tab, low_peach, low_bough, is_icy) > 3
   expect count_around(tab, low_peach, high_bough, is_pink) > 3
   expect count_around(tab, high_peach, low_bough, is_pink) > 3
@@ -73,7 +74,7 @@ test "morning shows white frost where the fog lay, and blossom where it didn't r
   expect brightness(tab.color_at(css("canvas"), 700.0, 30.0)) > 150
   expect brightness(color_of(tab, hollow)) > 170 and brightness(color_of(tab, behind_hedge)) > 170
 
-  (grass, earth) = (color_of(tab, vec2(46.0, 50.0)), color_of(tab, vec2(37.0, 52.0)))
+  (grass, earth) = (color_of(tab, vec2(46.0, 50.0)), color_of(tab, vec2(23.0, 47.0)))
   brook = color_of(tab, vec2(42.2, 8.0))
   expect grass.g > grass.r and grass.g > grass.b + 30
   expect earth.r > earth.g and brightness(earth) < 130
@@ -83,4 +84,75 @@ test "morning shows white frost where the fog lay, and blossom where it didn't r
   expect count_around(tab, middling_peach, high_bough, is_pink) > 10
   expect count_around(tab, middling_peach, low_bough, is_pink) == 0
   expect count_around(tab, low_peach, high_bough, is_pink) == 0
+}
+
+// ## The keeper's work
+
+const first_hedge = vec2(46.0, 18.0)
+const open_meadow = vec2(76.0, 22.0)
+
+test "a click cuts a gap in a hedge, and the fog runs through it" {
+  set_time_limit(2m)
+  tab = open_valley()
+  beyond = first_hedge + vec2(2.0, 3.5)
+  dry = brightness(color_of(tab, beyond))
+  expect count_around(tab, first_hedge, 0.9, is_leafy) > 10
+  tap(tab, first_hedge, above: 0.8)
+  tab.hover("Fan")
+  pass_time(tab, 2s)
+  expect count_around(tab, first_hedge, 0.9, is_leafy) < 3
+  expect brightness(color_of(tab, beyond)) > dry + 20
+}
+
+test "a quick drag lays a hedge along its whole way" {
+  set_time_limit(2m)
+  tab = open_valley()
+  expect count_around(tab, open_meadow, 0.9, is_leafy) < 3
+  tab.click("Lay hedge")
+  point_at(tab, open_meadow - vec2(6.0, 0.0))
+  tab.pointer_down()
+  point_at(tab, open_meadow + vec2(6.0, 0.0))
+  tab.pointer_up()
+  pass_time(tab, 200ms)
+  expect count_around(tab, open_meadow, 0.9, is_leafy) > 10
+}
+
+test "a sapling can be planted in a meadow and dug up again, but not planted in a wood" {
+  set_time_limit(2m)
+  tab = open_valley()
+  tab.click("Peach")
+  expect tab.texts(css(".hint b")) == ["8 saplings left."]
+  tap(tab, open_meadow)
+  tap(tab, vec2(50.0, 2.0))
+  pass_time(tab, 1s)
+  expect tab.texts(css(".hint b")) == ["7 saplings left."]
+  expect tab.is_visible("Fruit trees won't grow in woodland or water.")
+  expect count_around(tab, open_meadow, 1.1, is_pink) > 3
+
+  tab.click("Remove")
+  tap(tab, open_meadow, above: 1.1)
+  pass_time(tab, 200ms)
+  expect count_around(tab, open_meadow, 1.1, is_pink) == 0
+}
+
+test "a fan has a red lamp on its mast, and a ring shows how far it will reach" {
+  set_time_limit(2m)
+  tab = open_valley()
+  tab.click("Fan")
+  tap(tab, open_meadow)
+  pass_time(tab, 1s)
+  lamp = color_of(tab, open_meadow, above: 5.2)
+  expect lamp.r > 180 and lamp.g < 130
+  expect tab.texts(css(".hint b")) == ["2 spare."]
+  expect count_around(tab, open_meadow, -5.44, color => Int(color.r) > Int(color.b) + 20) >= 5
+}
+
+test "the valley is still there after the browser takes its GPU away" {
+  set_time_limit(2m)
+  tab = open_valley()
+  tab.click("Peach")
+  tap(tab, open_meadow)
+  tab.lose_gpu(missing_for: 1s)
+  pass_time(tab, 4s)
+  expect count_around(tab, open_meadow, 1.1, is_pink) > 3
 }

@@ -1,5 +1,7 @@
 // The valley that's being played. It lives here and not with the scene, so it outlasts a lost GPU.
 import ./rules/calendar { steps_per_second }
+import ./rules/grid { Cell }
+import ./rules/tool { Tool }
 import ./rules/valley { Valley }
 
 // A valley is first seen a little after nightfall, when there's already fog to watch.
@@ -23,3 +25,5 @@ pub fn advance(seconds: F64) {
     @unspent -= 1.0
   }
 }
+
+pub fn work(tool: Tool, cell: Cell) { tool.apply(edit @valley, cell) }

@@ -34,6 +34,17 @@ pub fn pixel_of(place: Vec2, above: F32 = 0.0) -> (F64, F64) {
   (F64(at.x) * F64(width), F64(at.y - above / view.size.y) * F64(height))
 }
 
+pub fn point_at(tab: BrowserTab, place: Vec2, above: F32 = 0.0) {
+  (x, y) = pixel_of(place, above: above)
+  tab.point_at(css("canvas"), x, y)
+}
+
+pub fn tap(tab: BrowserTab, place: Vec2, above: F32 = 0.0) {
+  point_at(tab, place, above: above)
+  tab.pointer_down()
+  tab.pointer_up()
+}
+
 pub fn color_of(tab: BrowserTab, place: Vec2, above: F32 = 0.0) -> TestColor {
   (x, y) = pixel_of(place, above: above)
   tab.color_at(css("canvas"), x, y)
@@ -43,7 +54,12 @@ pub fn brightness(color: TestColor) -> Int { (Int(color.r) + color.g + color.b) 
 
 // How many of 15 pixels in a small patch have the color that's wanted. Leaves and blossom are full
 // of gaps, so one pixel wouldn't do.
-pub fn count_around(tab: BrowserTab, place: Vec2, above: F32, is_wanted: fn(TestColor) -> Bool) -> Int {
+pub fn count_around(
+  tab: BrowserTab,
+  place: Vec2,
+  above: F32,
+  is_wanted: fn(TestColor) -> Bool,
+) -> Int {
   (x, y) = pixel_of(place, above: above)
   var count = 0
   for down in -1..=1 {
@@ -59,4 +75,5 @@ pub fn is_pink(color: TestColor) -> Bool { Int(color.r) > Int(color.g) + 40 and 
 
 pub fn is_icy(color: TestColor) -> Bool { Int(color.b) > Int(color.r) + 70 and color.b > 190 }
 
-pub fn is_leafy(color: TestColor) -> Bool { color.g > color.r and brightness(color) < 110 }
+// By moonlight, a hedge is darker than the grass.
+pub fn is_leafy(color: TestColor) -> Bool { color.g > color.r and brightness(color) < 52 }

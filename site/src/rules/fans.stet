@@ -8,7 +8,7 @@ pub const most_fans = 3
 pub const reach = 8
 
 // The share of the air that's mixed away in each step, right under a fan.
-const strength = 240
+const strength = 360
 
 fn stirring_by(fan: Cell, cell: Cell) -> Int {
   strength * max(reach * reach - grid.distance_squared(fan, cell), 0) / (reach * reach)
@@ -21,5 +21,5 @@ pub fn stirring(fans: [Cell]) -> Stirring {
   )
 }
 
-expect stirring([500])[500] == 240 and stirring([500])[504] == 180 and stirring([500])[508] == 0
-expect stirring([500, 504])[502] == 450
+expect stirring([500])[500] == 360 and stirring([500])[504] == 270 and stirring([500])[508] == 0
+expect stirring([500, 504])[502] == 674

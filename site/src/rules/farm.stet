@@ -5,8 +5,11 @@ import ./land { Cover, Land, Plot }
 import ./terrain { Terrain, place_of }
 import ./tree { Tree, Variety }
 
-const first_field_row: F32 = 8.0
+const first_field_row: F32 = 5.5
 const field_length: F32 = 12.5
+
+// The last field is open to the valley's mouth.
+const last_band = 4
 
 // `band` counts fields down the valley, and is 0 on the open hill at its head. `strip` counts them
 // out from the brook: it's 0 on the valley's floor, 1 or -1 on its sides, and 2 or -2 on the tops.
@@ -23,7 +26,7 @@ fn field_at(terrain: Terrain, at: Vec2) -> Field {
 
   // The hedges bow downhill in the middle, so each one cups the valley's floor.
   down = at.y + across.abs() * 0.1 + terrain.ripple(vec2(at.x, at.y * 0.3), 17.0) * 2.2
-  band = ((down - first_field_row) / field_length + 1.0).floor().to_int_clamped(0, 9)
+  band = ((down - first_field_row) / field_length + 1.0).floor().to_int_clamped(0, last_band)
   floor_width = 15.0 + terrain.chance(40 + band) * 5.0
   steps_out = if across.abs() < floor_width { 0 } else if across.abs() < 41.0 { 1 } else { 2 }
   Field { band, strip: if across < 0.0 { -steps_out } else { steps_out } }
@@ -75,7 +78,7 @@ pub fn lay_out(terrain: Terrain) -> Land {
 // Grown trees, in staggered rows on the mown grass, with some spaces left for the keeper to fill.
 pub fn old_orchards(terrain: Terrain, land: Land) -> List<Tree> {
   var trees = List<Tree>()
-  for row in 11..grid.rows - 6 by 3 {
+  for row in 8..grid.rows - 9 by 3 {
     for column in row / 3 % 2 * 3..grid.columns by 6 {
       cell = grid.cell_at(column, row) else continue
       if terrain.chance(5000 + cell) < 0.9 and is_open_sward(land, cell) {

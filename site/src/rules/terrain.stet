@@ -21,7 +21,7 @@ pub fn Terrain.new(seed: Int) -> Terrain {
 
   // The hollows go from side to side on the way down, so that none cuts into another's rim.
   for k in 0..4 {
-    row = 13.0 + F32(k) * 10.0 + terrain.chance(10 + k) * 2.0
+    row = 11.0 + F32(k) * 10.0 + terrain.chance(10 + k) * 2.0
     side: F32 = if (k + seed) % 2 == 0 { -1.0 } else { 1.0 }
     column = terrain.brook_at(row) + side * (29.0 + terrain.chance(20 + k) * 6.0)
     terrain.hollows.push(Hollow {

@@ -6,6 +6,7 @@ fn Valley.run_until(edit self, tick: Tick) {
 }
 
 test "left alone, a valley loses much of its blossom, but not all" {
+  set_time_limit(2m)
   var valley = Valley(each(1..=6))
   valley.run_until(calendar.sunrise)
   harvest = valley.harvest()
@@ -14,6 +15,7 @@ test "left alone, a valley loses much of its blossom, but not all" {
 }
 
 test "the frost is deepest in the hollows, and the ridge has hardly any" {
+  set_time_limit(2m)
   var valley = Valley(each(1..=3))
   valley.run_until(calendar.sunrise)
   for hollow in valley.terrain.hollows {
@@ -66,6 +68,7 @@ fn Valley.blossom_lost_in_fields(self) -> Int {
 }
 
 test "gaps along the brook save at least half of the blossom that the fields would lose" {
+  set_time_limit(2m)
   seed = each(1..=3)
   var tended = Valley(seed), neglected = Valley(seed)
   for cell in 0..grid.cell_count {

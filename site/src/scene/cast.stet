@@ -10,6 +10,7 @@ import ./picture { meters }
 
 // Figures are drawn larger than the map's own scale, and the fruit trees most of all.
 const bush_scale: F32 = 0.85
+const fan_scale: F32 = 1.45
 const fruit_tree_scale: F32 = 1.65
 
 // A figure in a cell, or a little way off its center.
@@ -33,6 +34,7 @@ fn standing(
 
 pub fn figures_in(valley: Valley) -> List<Figure> {
   var figures = valley.trees.map(tree => fruit_tree_figure(valley, tree))
+  for cell in valley.fans { figures.push(standing(valley, cell, :fan, fan_scale)) }
   for cell, plot in valley.land {
     if plot.has_hedge {
       figures.push(bush(valley, cell))

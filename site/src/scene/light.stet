@@ -110,6 +110,13 @@ pub fn Light.shade(self, color: Rgb, exposure: F32) -> Rgb {
   seen * (@palette.ambient + @palette.beam * exposure)
 }
 
+// Moonlight turns everything blue, and that color should mean cold. So the things that the keeper
+// cares for are given a warmer light of their own.
+pub fn Light.warmed(self) -> Light {
+  palette = Palette { ..@palette, ambient: @palette.ambient + rgb(0.27, 0.2, 0.15) * @night }
+  Light { ..self, palette, night: 0.0 }
+}
+
 // The far end of the valley fades toward the color of the sky.
 pub fn Light.hazed(self, color: Rgb, row: F32) -> Rgb {
   color.mix(@palette.horizon.mix(@palette.zenith, 0.75), smoothstep(22.0, -8.0, row) * 0.16)

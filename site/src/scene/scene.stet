@@ -5,12 +5,15 @@ import gpu
 import graphics as g
 import shading { Camera2d, black }
 import ../rules/valley { Valley }
+import ./aim
 import ./air_map { AirMap }
 import ./cast
+import ./figures/fan
 import ./figures/figure
 import ./fog
 import ./ground { Ground }
 import ./light { Light }
+import ./marker { Marker }
 import ./sky
 import ./wisps
 
@@ -22,7 +25,13 @@ pub fn Scene.new(valley: Valley) -> Scene {
 
 pub fn Scene.advance(edit self, seconds: F64) { @time += seconds }
 
-pub fn Scene.draw(self, canvas: HTMLCanvasElement, valley: Valley, camera: Camera2d) {
+pub fn Scene.draw(
+  self,
+  canvas: HTMLCanvasElement,
+  valley: Valley,
+  camera: Camera2d,
+  marker: Marker?,
+) {
   @air.update(valley)
   figures = gpu.Buffer.of(cast.figures_in(valley))
   frame = g.Frame.new(canvas)
@@ -39,6 +48,8 @@ pub fn Scene.draw(self, canvas: HTMLCanvasElement, valley: Valley, camera: Camer
     figure.draw_shadows(edit pass, figures, light)
     fog.draw(edit pass, @ground, @air, light)
     wisps.draw(edit pass, @ground, @air, light)
+    fan.draw_swirls(edit pass, valley.fans.map(cell => aim.foot_of(valley, cell)), light)
     figure.draw(edit pass, figures, light, pixel_size)
+    if marker is some(ring) { ring.draw(edit pass, pixel_size) }
   })
 }

@@ -6,10 +6,11 @@ import shading { Quad, Rgba, Vec2, rgb, smoothstep, vec2 }
 import ../fog
 import ../light { Light }
 import ./brush { Brush }
+import ./fan
 import ./fruit_tree { FruitTree }
 import ./greenery
 
-pub type Shape = bush(spill: F32) | oak | fir | fruit_tree(FruitTree)
+pub type Shape = bush(spill: F32) | oak | fir | fruit_tree(FruitTree) | fan
 
 // Half the width of the box that a shape is painted in, and its height, in meters.
 table extent_of(shape: Shape) -> Vec2 {
@@ -17,6 +18,7 @@ table extent_of(shape: Shape) -> Vec2 {
   :oak           => vec2(1.85, 4.15)
   :fir           => vec2(1.4, 4.9)
   :fruit_tree(_) => vec2(1.4, 2.8)
+  :fan           => vec2(1.35, 4.95)
 }
 
 // The box goes this far below the ground, since a round bush does.
@@ -70,6 +72,7 @@ fn Figure.color_at(self, point: Vec2, light: Light, pixel_size: F32) -> Rgba? {
     :oak => greenery.paint_oak(edit brush, @seed)
     :fir => greenery.paint_fir(edit brush, @seed)
     :fruit_tree(tree) => tree.paint(edit brush, @seed, @fog)
+    :fan => fan.paint(edit brush, @seed)
   }
 
   if brush.paint.a < 0.003 { return none }

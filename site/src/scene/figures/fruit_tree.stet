@@ -2,7 +2,6 @@
 // blossom as it has left, so a frosted tree is bare below and flowers above.
 import shading { Rgb, Vec2, Vec3, fract, mix, noise, rgb, saturate, sin, smoothstep, vec2, vec3 }
 import ../../rules/tree { Tree, Variety, bough_count, full_blossom }
-import ../light { Light }
 import ../picture { meters }
 import ./brush { Brush }
 
@@ -33,7 +32,7 @@ pub fn FruitTree.of(tree: Tree) -> FruitTree {
 
 // `fog` is the depth of the cold air around it.
 pub fn FruitTree.paint(self, edit brush: Brush, seed: F32, fog: F32) {
-  brush.light = warmed(brush.light)
+  brush.light = brush.light.warmed()
   brush.at.x += sin(brush.light.time * 0.9 + seed * 40.0) * brush.at.y * 0.012
   top = vec2(seed * 0.2 - 0.1, @lowest + @spacing * 2.1)
   brush.fill(brush.from_limb(vec2(0, 0), top, 0.09 * @spread, 0.02), bark, 0.4)
@@ -59,13 +58,6 @@ pub fn FruitTree.paint(self, edit brush: Brush, seed: F32, fog: F32) {
   }
 }
 
-// Moonlight alone would turn every bud blue, and that color is kept for those that are freezing.
-fn warmed(take light: Light) -> Light {
-  light.palette.ambient += rgb(0.3, 0.22, 0.14) * light.night
-  light.night = 0.0
-  light
-}
-
 // A bough has a branch on each side of the trunk, and `tip` is the end of the right one.
 data Bough { tip: Vec2, alive: F32, seed: F32 }
 
@@ -88,7 +80,7 @@ fn Bough.paint_blossom(self, edit brush: Brush, color: Rgb, spread: F32) {
     scatter = (vec2(0.618, 0.764) * F32(cluster) + vec2(1, 5) * @seed).map(fract)
     center = vec2((scatter.x * 2.0 - 1.0) * @tip.x, @tip.y + (scatter.y - 0.45) * 0.34)
     life = saturate(@alive * F32(clusters_per_bough) - F32(clusters_per_bough - 1 - cluster))
-    radius = mix(0.05, mix(0.145, 0.29, bloom) * spread, life)
+    radius = mix(0.05, mix(0.13, 0.3, bloom) * spread, life)
     brush.ball(center, radius, withered.mix(color, life), florets * mix(1.2, 0.7, bloom))
   }
 }

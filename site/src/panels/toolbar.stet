@@ -1,0 +1,41 @@
+// The keeper's tools, along the bottom of the window.
+import icons { Icon }
+import ../game
+import ../hand
+import ../rules/fans { most_fans }
+import ../rules/tool { Tool }
+
+table icon_of(tool: Tool) -> icons.Drawing {
+  :cut                      => icons.scissors
+  :hedge                    => icons.fence
+  :fan                      => icons.fan
+  :peach or :apple or :pear => icons.flower
+  :clear                    => icons.shovel
+}
+
+pub view Toolbar() {
+  live spare_fans = most_fans - game.valley.fans.size
+  live saplings = game.valley.saplings
+
+  <footer>
+    <p class="hint">
+      {hand.tool.hint}
+      if hand.tool.variety() is not none {
+        <b>" {@saplings.with_noun("sapling", "saplings")} left."</b>
+      }
+      if hand.tool == :fan { <b>" {@spare_fans} spare."</b> }
+    </p>
+    <div class="panel tools" role="group" aria-label="Tools">
+      for tool in Tool.all {
+        <button
+          class="ghost tool-{tool.name}"
+          aria-pressed={hand.tool == tool}
+          on.click={hand.choose(tool)}
+        >
+          <Icon name={icon_of(tool)}/>
+          <span>{tool.label}</span>
+        </button>
+      }
+    </div>
+  </footer>
+}

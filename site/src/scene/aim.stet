@@ -1,0 +1,72 @@
+// Finds the cell that a point in the picture stands for.
+import shading { Vec2, vec2 }
+import ../rules/grid { Cell, cell_count, rows }
+import ../rules/terrain { cell_under, place_of }
+import ../rules/tool { Tool }
+import ../rules/valley { Valley }
+import ./picture { meters }
+
+pub fn foot_of(valley: Valley, cell: Cell) -> Vec2 {
+  picture.project(place_of(cell), meters(valley.land[cell].ground))
+}
+
+// The cell whose ground is drawn here. It's none in the sky.
+pub fn ground_at(valley: Valley, point: Vec2) -> Cell? {
+  column = grid.column_of(try cell_under(vec2(point.x, 0)))
+  if point.y < foot_of(valley, column).y - 0.5 { return none }
+  List
+    .filled_by(rows, row => row * grid.columns + column)
+    .min_by(cell => (foot_of(valley, cell).y - point.y).abs())
+}
+
+// People point at the body of a thing, which is drawn `rise` above its cell.
+fn nearest(valley: Valley, cells: [Cell], point: Vec2, rise: F32, reach: F32) -> Cell? {
+  foot = point + vec2(0, rise)
+  cell = try cells.min_by(cell => (foot_of(valley, cell) - foot).length())
+  if (foot_of(valley, cell) - foot).length() <= reach { cell } else { none }
+}
+
+fn hedge_at(valley: Valley, point: Vec2) -> Cell? {
+  var hedges = List<Cell>()
+  for cell, plot in valley.land {
+    if plot.has_hedge { hedges.push(cell) }
+  }
+
+  nearest(valley, hedges, point, 0.8, 1.6)
+}
+
+pub fn tree_at(valley: Valley, point: Vec2) -> Cell? {
+  nearest(valley, valley.trees.map(tree => tree.cell), point, 1.8, 2.0)
+}
+
+fn fan_at(valley: Valley, point: Vec2) -> Cell? { nearest(valley, valley.fans, point, 3.2, 3.4) }
+
+// The cell that a tool would work on.
+pub fn target(valley: Valley, tool: Tool, point: Vec2) -> Cell? {
+  thing = match tool {
+    :cut => hedge_at(valley, point)
+    :clear => fan_at(valley, point) else tree_at(valley, point)
+    else => none
+  }
+
+  thing else ground_at(valley, point)
+}
+
+test "each cell is found where it's drawn" {
+  valley = Valley(each(1..=10))
+  for cell in 0..cell_count { expect ground_at(valley, foot_of(valley, cell)) == cell }
+}
+
+test "there's nothing to aim at in the sky, or beyond the valley's sides" {
+  valley = Valley(1)
+  expect ground_at(valley, vec2(50, -20)) is none and ground_at(valley, vec2(-2, 10)) is none
+}
+
+test "the shears go to a hedge from its top, and the spade to a tree from its crown" {
+  valley = Valley(1)
+  cut = target(valley, :cut, foot_of(valley, 46 * grid.columns + 60) - vec2(0, 1.6))
+  expect cut is some(cell) and valley.land[cell].has_hedge
+
+  tree = valley.trees[20].cell
+  expect target(valley, :clear, foot_of(valley, tree) - vec2(0.5, 2.5)) == tree
+}
