@@ -44,3 +44,32 @@ main > footer {
 .tool-peach svg { color: #ff7fa4; }
 .tool-apple svg { color: #ffc9d4; }
 .tool-pear svg { color: #fff6d6; }
+.tools hr { width: 1px; height: auto; margin: 4px; border: 0; background: #ffffff24; }
+
+/* The panels that only show things. They let clicks through to the valley. */
+.almanac, .ledger { position: fixed; top: 0.7rem; padding: 0.6rem 0.85rem; pointer-events: none; }
+.almanac p, .almanac h1, .almanac h2, .ledger dl { margin: 0; }
+
+.almanac { left: 0.7rem; width: 17rem; }
+.almanac h1 { font-size: 1.25rem; font-weight: 500; }
+.forecast, .report p { color: var(--faint-ink); }
+.night { display: flex; align-items: center; gap: 0.45rem; margin: 0.2rem 0; color: var(--faint-ink); }
+.night progress { flex: 1; min-width: 0; height: 4px; }
+.blossom b { color: var(--blossom); font-size: 1.15rem; font-variant-numeric: tabular-nums; }
+.report { margin-top: 0.5rem; padding-top: 0.5rem; border-top: 1px solid #ffffff24; }
+.report h2 { color: var(--lantern); font-size: 1.15rem; font-weight: 500; }
+
+.ledger { right: 0.7rem; width: 16.5rem; font-size: 0.8rem; }
+.ledger dl { display: block; }
+.ledger dl > div { display: flex; justify-content: space-between; color: var(--tone, var(--ink)); }
+.ledger dt, .ledger dd { margin: 0; color: inherit; font-size: inherit; font-weight: 400; font-variant-numeric: tabular-nums; }
+.pooled { --tone: var(--cold); }
+.mixed { --tone: var(--lantern); }
+.drained { --tone: #a5e0b4; }
+.shares { display: flex; height: 4px; margin-top: 0.4rem; overflow: hidden; border-radius: 2px; background: #ffffff24; }
+.shares span { background: var(--tone); }
+
+dialog.help { width: 38rem; }
+dialog.help .shortcuts { display: block; columns: 2; column-gap: 2rem; }
+dialog.help p { color: var(--ink); }
+dialog, .toast { background: #131d38; }

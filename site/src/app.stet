@@ -2,9 +2,16 @@
 import browser
 import gpu
 import graphics
+import widgets/dialog
+import widgets/shortcuts
 import widgets/toasts
+import widgets/tooltips
+import ./commands
 import ./game
 import ./hand
+import ./panels/almanac { Almanac }
+import ./panels/help { Help }
+import ./panels/ledger { Ledger }
 import ./panels/toolbar { Toolbar }
 import ./scene/camera
 import ./scene/scene { Scene }
@@ -15,6 +22,7 @@ const most_pixels = 3_000_000
 
 var screen: HTMLCanvasElement? = none
 var has_gpu: Bool? = none
+var keys = shortcuts.Listener()
 
 // A browser may take its GPU away, as after a long sleep, and then have none for a while.
 task find_gpu {
@@ -31,6 +39,7 @@ task find_gpu {
 
 task play {
   run while @has_gpu == true and @screen is some(canvas)
+  restart on game.seed
 
   var scene = Scene(game.valley)
   var last_frame = await Window.next_frame()
@@ -39,8 +48,9 @@ task play {
     seconds = min((now - last_frame) / 1000.0, longest_frame_seconds)
     last_frame = now
 
-    game.advance(seconds)
-    scene.advance(seconds)
+    // The night waits for someone who's reading the help.
+    if not commands.shows_help { game.advance(seconds) }
+    scene.advance(seconds * game.speed)
     graphics.resize_to_display(canvas, most_pixels: most_pixels)
     scene.draw(
       canvas,
@@ -52,7 +62,10 @@ task play {
 }
 
 view Page() {
-  <main class="dark">
+  <main
+    class="dark"
+    on.keydown={if @keys.press(event, commands.all) is some(order) { commands.run(order) }}
+  >
     <canvas
       role="img"
       aria-label="An orchard valley by moonlight, where cold air pools behind the hedges as fog."
@@ -63,7 +76,16 @@ view Page() {
       on.pointercancel={hand.cancel(event)}
       on.pointerleave={hand.leave()}
     ></canvas>
-    if @has_gpu == false { <p class="notice">"This page needs WebGPU."</p> } else { <Toolbar/> }
+    if @has_gpu == false {
+      <p class="notice">"This page needs WebGPU."</p>
+    } else {
+      <Almanac/>
+      <Ledger/>
+      <Toolbar/>
+    }
+    if commands.shows_help { <Help/> }
+    <dialog.ConfirmDialog/>
+    <tooltips.Tooltips/>
     <toasts.ToastList/>
   </main>
 }

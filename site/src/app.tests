@@ -1,5 +1,5 @@
 import shading { vec2 }
-import test_tabs { css, open_tab, wait }
+import test_tabs { BrowserTab, css, open_tab, wait }
 import ./viewer {
   brightness, color_of, count_around, is_icy, is_leafy, is_pink, open_valley, pass_time, point_at,
   tap,
@@ -84,6 +84,17 @@ test "morning shows white frost where the fog lay, and blossom where it didn't r
   expect count_around(tab, middling_peach, high_bough, is_pink) > 10
   expect count_around(tab, middling_peach, low_bough, is_pink) == 0
   expect count_around(tab, low_peach, high_bough, is_pink) == 0
+
+  expect tab.texts(css(".blossom")) == ["65% of the blossom is alive"]
+  expect tab.texts(css(".report > *")) == [
+    "57 of 65 trees in bloom",
+    "That's 562 baskets of fruit, which will buy 7 saplings.",
+    "Next spring: light frost, −2 °C.",
+  ]
+
+  pass_time(tab, 12s)
+  expect tab.texts(css(".forecast")) == ["Spring 2 · Light frost, −2 °C"]
+  expect tab.count(css(".report")) == 0 and brightness(color_of(tab, hollow)) < 130
 }
 
 // ## The keeper's work
@@ -155,4 +166,64 @@ test "the valley is still there after the browser takes its GPU away" {
   tab.lose_gpu(missing_for: 1s)
   pass_time(tab, 4s)
   expect count_around(tab, open_meadow, 1.1, is_pink) > 3
+}
+
+// ## The panels
+
+// The liters that have formed, are in the valley, have mixed away and have drained out.
+fn ledger(tab: BrowserTab) -> List<Int> {
+  tab.texts(css(".ledger dd"))
+    .map(text => text.replace(",", "").replace(" L", "").to_int() else panic("not a number"))
+}
+
+test "the ledger on the page adds up to the liter" {
+  set_time_limit(2m)
+  tab = open_valley()
+  expect tab.texts(css(".forecast")) == ["Spring 1 · Keen frost, −3 °C"]
+  expect tab.texts(css(".ledger dt"))
+    == ["Cold air formed", "In the valley", "Mixed away", "Drained out"]
+  for _ in 0..3 {
+    [formed, pooled, mixed, drained] = ledger(tab) else panic("there are four entries")
+    expect formed == pooled + mixed + drained
+
+    // This early in the night, most of it is still here, and the wind has taken the least.
+    expect pooled > drained > mixed > 0
+    pass_time(tab, 500ms)
+  }
+}
+
+fn formed_in_a_second(tab: BrowserTab) -> Int {
+  before = ledger(tab)[0]
+  wait(1s)
+  ledger(tab)[0] - before
+}
+
+test "the night can be paused or hurried, and waits while the help is open" {
+  set_time_limit(2m)
+  tab = open_valley()
+  tab.set_frame_rate(20)
+  wait(200ms)
+  usual = formed_in_a_second(tab)
+  tab.click("Pause")
+  expect usual > 0 and formed_in_a_second(tab) == 0
+  tab.press("h")
+  expect (formed_in_a_second(tab) + usual / 2) / usual == 4
+  tab.click("Help")
+  expect tab.is_visible("How to keep an orchard") and formed_in_a_second(tab) == 0
+}
+
+test "a new valley has other ground, and the keeper starts over in it" {
+  set_time_limit(2m)
+  tab = open_valley()
+  tab.press("4")
+  tap(tab, open_meadow)
+  pass_time(tab, 200ms)
+  expect count_around(tab, high_peach, high_bough, is_pink) > 3
+  expect tab.texts(css(".hint b")) == ["7 saplings left."]
+
+  tab.click("New valley")
+  tab.click("Move")
+  pass_time(tab, 500ms)
+  expect count_around(tab, high_peach, high_bough, is_pink) == 0
+  expect tab.texts(css(".hint b")) == ["8 saplings left."]
 }

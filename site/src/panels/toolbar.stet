@@ -1,5 +1,6 @@
 // The keeper's tools, along the bottom of the window.
 import icons { Icon }
+import ../commands { Order }
 import ../game
 import ../hand
 import ../rules/fans { most_fans }
@@ -30,12 +31,33 @@ pub view Toolbar() {
         <button
           class="ghost tool-{tool.name}"
           aria-pressed={hand.tool == tool}
+          data-tip={tool.label}
+          data-tip-keys="{Int(tool) + 1}"
           on.click={hand.choose(tool)}
         >
           <Icon name={icon_of(tool)}/>
           <span>{tool.label}</span>
         </button>
       }
+      <hr/>
+      <Control order={:pause} icon={icons.pause} aria-pressed={game.is_paused}/>
+      <Control order={:hurry} icon={icons.fast_forward} aria-pressed={game.is_hurrying}/>
+      <Control order={:new_valley} icon={icons.mountain}/>
+      <Control order={:help} icon={icons.circle_question_mark}/>
     </div>
   </footer>
+}
+
+view Control(order: Order, icon: icons.Drawing, ...button) {
+  command = commands.all.first_where(command => command.id == order) else return
+  <button
+    class="ghost icon"
+    aria-label={command.label}
+    data-tip={command.label}
+    data-tip-keys={command.keys}
+    on.click={commands.run(order)}
+    ...
+  >
+    <Icon name={icon}/>
+  </button>
 }

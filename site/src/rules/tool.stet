@@ -4,7 +4,7 @@ import ./tree { Variety }
 import ./valley { Valley }
 
 pub table Tool | label: Str  | hint: Str {
-  cut          | "Cut gap"   | "Click a hedge, or drag along it, to let the cold air through."
+  cut          | "Cut gap"   | "Fog freezes the blossom. Click a hedge to cut a gap and drain it."
   hedge        | "Lay hedge" | "Drag to lay a hedge, which turns cold air aside or dams it."
   fan          | "Fan"       | "A fan mixes away the cold air around it. You have three."
   peach        | "Peach"     | "Peaches bear the most, and blossom lowest."

@@ -1,0 +1,41 @@
+// Everything that a button or a key can ask for.
+import widgets/dialog
+import widgets/shortcuts { Command }
+import ./game
+import ./hand
+import ./rules/tool { Tool }
+
+pub type Order = choose(Tool) | pause | hurry | new_valley | help
+
+pub var shows_help = false
+
+pub live all: List<Command<Order>> = Tool.all.map(tool => Command {
+  id: Order.choose(tool),
+  label: tool.label,
+  keys: "{Int(tool) + 1}",
+})
+  + [
+    Command { id: Order.pause, label: "Pause", keys: "p" },
+    Command { id: Order.hurry, label: "Hurry", keys: "h" },
+    Command { id: Order.new_valley, label: "New valley", keys: "n" },
+    Command { id: Order.help, label: "Help", keys: "?" },
+  ]
+
+pub fn run(order: Order) {
+  match order {
+    :choose(tool) => hand.choose(tool)
+    :pause => game.toggle_pause()
+    :hurry => game.toggle_hurry()
+    :new_valley => offer_new_valley()
+    :help => @shows_help = not @shows_help
+  }
+}
+
+action offer_new_valley() {
+  skip if running
+
+  detail = "The trees, hedges and fans here will be left behind."
+  if await dialog.confirm("Move to a new valley?", detail: detail, accept: "Move") {
+    game.move_to_next_valley()
+  }
+}

@@ -1,0 +1,26 @@
+// How the valley works, and the keys.
+import widgets/dialog
+import widgets/shortcuts
+import ../commands
+
+pub view Help() {
+  <dialog.Dialog class="help" aria-label="How to keep an orchard" on.close={commands.run(:help)}>
+    <h2>"How to keep an orchard"</h2>
+    <p>
+      "On a clear night the ground chills the air, long grass most of all. That air slides downhill "
+      "like slow water, and pools as fog in hollows and behind hedges until it spills over."
+    </p>
+    <p>
+      "Blossom is only harmed when the fog is above it, and it turns blue while it's freezing. Cut "
+      "gaps to drain a pool, but mind what's below. A hollow has no hedge to cut, so give it a fan."
+    </p>
+    <p>
+      "At dawn, frost shows where the cold lay deepest. Trees that bloom grow taller, and their fruit "
+      "buys saplings. Mown grass and plowed earth bear twice as much as the hillsides."
+    </p>
+    <shortcuts.Sheet commands={commands.all}/>
+    <footer>
+      <button class="primary" on.click={commands.run(:help)}>"Back to the valley"</button>
+    </footer>
+  </dialog.Dialog>
+}
