@@ -73,3 +73,18 @@ dialog.help { width: 38rem; }
 dialog.help .shortcuts { display: block; columns: 2; column-gap: 2rem; }
 dialog.help p { color: var(--ink); }
 dialog, .toast { background: #131d38; }
+
+.probe { position: fixed; right: 0.7rem; bottom: 0.7rem; width: 16.5rem; overflow: hidden; padding-bottom: 0.4rem; font-size: 0.8rem; pointer-events: none; }
+.probe svg { display: block; width: 100%; margin-bottom: 0.3rem; }
+.probe p { margin: 0 0.6rem; }
+.probe .fog { fill: #9cc6ff99; stroke: #cfe4ff; }
+.probe .hedge { fill: #3d7a4a; }
+.probe .ground { fill: #27352f; }
+.probe .spot { fill: var(--lantern); }
+.probe .wood { stroke: #7a5a44; stroke-width: 2; stroke-linecap: round; }
+.probe .flowers { stroke: var(--blossom); stroke-width: 5; stroke-linecap: round; }
+
+/* In a narrower window there's no room for it beside the toolbar. */
+@media (max-width: 1280px) {
+  .probe { top: 7.8rem; bottom: auto; }
+}

@@ -12,6 +12,7 @@ import ./hand
 import ./panels/almanac { Almanac }
 import ./panels/help { Help }
 import ./panels/ledger { Ledger }
+import ./panels/probe { Probe }
 import ./panels/toolbar { Toolbar }
 import ./scene/camera
 import ./scene/scene { Scene }
@@ -74,13 +75,14 @@ view Page() {
       on.pointermove={hand.move(event)}
       on.pointerup={hand.lift(event)}
       on.pointercancel={hand.cancel(event)}
-      on.pointerleave={hand.leave()}
+      on.pointerleave={hand.leave(event)}
     ></canvas>
     if @has_gpu == false {
       <p class="notice">"This page needs WebGPU."</p>
     } else {
       <Almanac/>
       <Ledger/>
+      if hand.inspected() is some(cell) { <Probe cell={cell}/> }
       <Toolbar/>
     }
     if commands.shows_help { <Help/> }

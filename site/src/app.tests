@@ -1,5 +1,6 @@
 import shading { vec2 }
 import test_tabs { BrowserTab, css, open_tab, wait }
+import ./rules/valley { Valley }
 import ./viewer {
   brightness, color_of, count_around, is_icy, is_leafy, is_pink, open_valley, pass_time, point_at,
   tap,
@@ -226,4 +227,28 @@ test "a new valley has other ground, and the keeper starts over in it" {
   pass_time(tab, 500ms)
   expect count_around(tab, high_peach, high_bough, is_pink) == 0
   expect tab.texts(css(".hint b")) == ["8 saplings left."]
+}
+
+test "the side view tells how deep the cold air is, and how high a tree's blossom" {
+  set_time_limit(2m)
+  tab = open_valley()
+  tab.click("Pause")
+  expect tab.count(css(".probe")) == 0
+
+  // The ledger tells how far a valley of our own has to run to match the page's.
+  var valley = Valley(1)
+  formed = ledger(tab)[0]
+  while valley.air.formed < formed { valley.step() }
+  depth = F64(valley.air.depths[11 * 104 + 75]) / 100_000.0
+
+  point_at(tab, vec2(75.0, 11.0), above: 1.8)
+  expect tab.texts(css(".probe p")) == [
+    "Mown grass, under {depth.to_fixed(2)} m of cold air",
+    "Peach blossom at 0.5 to 1.4 m, 95% alive",
+  ]
+  expect tab.count(css(".probe .flowers")) == 3
+
+  point_at(tab, first_hedge, above: 0.8)
+  expect tab.texts(css(".probe p")) == ["A hedge, with 0.00 m of cold air on top"]
+  expect tab.count(css(".probe .hedge")) == 1
 }

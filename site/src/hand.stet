@@ -13,13 +13,19 @@ import ./scene/marker { Marker }
 pub var tool = Tool.cut
 
 // Where the pointer is, in the picture.
-pub var point: Vec2? = none
+var point: Vec2? = none
 
 var pointers = gestures.Pointers.new()
 
 pub fn choose(chosen: Tool) { @tool = chosen }
 
 fn target(at: Vec2) -> Cell? { aim.target(game.valley, @tool, at) }
+
+// The cell that the side view shows: a tree's, if the pointer is on one.
+pub fn inspected() -> Cell? {
+  at = try @point
+  aim.tree_at(game.valley, at) else target(at)
+}
 
 pub fn marker() -> Marker? {
   cell = try target(try @point)
@@ -56,7 +62,10 @@ pub fn lift(event: PointerEvent) {
 
 pub fn cancel(event: PointerEvent) { @pointers.cancel(event) }
 
-pub fn leave() { @point = none }
+// A finger leaves as soon as it's lifted, and the side view should stay where it tapped.
+pub fn leave(event: PointerEvent) {
+  if not event.touch { @point = none }
+}
 
 fn use_tool() {
   at = @point else return
