@@ -88,3 +88,24 @@ dialog, .toast { background: #131d38; }
 @media (max-width: 1280px) {
   .probe { top: 7.8rem; bottom: auto; }
 }
+
+@media (max-width: 820px) {
+  .tools button { flex-direction: column; gap: 0; height: auto; padding: 0.25rem 0.3rem; font-size: 0.72rem; }
+}
+
+/* On a phone, the toolbar gets a strip of its own, and the panels share the tall sky. */
+@media (max-width: 600px) {
+  canvas { height: calc(100% - 6.4rem); }
+  main > footer { inset: auto 0 0; }
+  .hint { font-size: 0.72rem; }
+  .tools { flex-wrap: wrap; justify-content: center; align-content: center; width: 100%; height: 6.4rem; border-radius: 0; }
+  .tools button { flex: 1 1 auto; }
+  .tools hr { flex-basis: 100%; height: 0; margin: 0; }
+  .almanac, .ledger, .probe { width: calc(50% - 0.6rem); font-size: 0.68rem; }
+  .almanac, .ledger { top: 0.4rem; padding: 0.4rem 0.5rem; }
+  .almanac { left: 0.4rem; }
+  .almanac h1, .report h2 { font-size: 1rem; }
+  .ledger, .probe { right: 0.4rem; }
+  .probe { top: 6.4rem; }
+  .toasts { --toasts-inset: auto 0.5rem 9rem auto; }
+}

@@ -14,7 +14,6 @@ import ./panels/help { Help }
 import ./panels/ledger { Ledger }
 import ./panels/probe { Probe }
 import ./panels/toolbar { Toolbar }
-import ./scene/camera
 import ./scene/scene { Scene }
 
 // A hidden tab gets no frames, so the time that one frame can cover is limited.
@@ -53,12 +52,8 @@ task play {
     if not commands.shows_help { game.advance(seconds) }
     scene.advance(seconds * game.speed)
     graphics.resize_to_display(canvas, most_pixels: most_pixels)
-    scene.draw(
-      canvas,
-      game.valley,
-      camera.whole_view(F32(canvas.width) / F32(max(canvas.height, 1))),
-      hand.marker(),
-    )
+    hand.fit_view(F64(canvas.client_width), F64(canvas.client_height))
+    scene.draw(canvas, game.valley, hand.viewport.camera(), hand.marker())
   }
 }
 
@@ -68,14 +63,18 @@ view Page() {
     on.keydown={if @keys.press(event, commands.all) is some(order) { commands.run(order) }}
   >
     <canvas
-      role="img"
-      aria-label="An orchard valley by moonlight, where cold air pools behind the hedges as fog."
+      role="application"
+      tabindex="0"
+      aria-label="An orchard valley by moonlight, where cold air pools behind the hedges as fog. The arrow keys move your tool, and Enter uses it."
       on.mount={@screen = element}
       on.pointerdown={hand.press(event)}
       on.pointermove={hand.move(event)}
       on.pointerup={hand.lift(event)}
       on.pointercancel={hand.cancel(event)}
       on.pointerleave={hand.leave(event)}
+      on.wheel={hand.turn_wheel(event)}
+      on.contextmenu={event.prevent_default()}
+      on.keydown={hand.press_key(event)}
     ></canvas>
     if @has_gpu == false {
       <p class="notice">"This page needs WebGPU."</p>

@@ -1,5 +1,5 @@
 import shading { vec2 }
-import test_tabs { BrowserTab, css, open_tab, wait }
+import test_tabs { BrowserTab, css, open_blank_tab, open_tab, wait }
 import ./rules/valley { Valley }
 import ./viewer {
   brightness, color_of, count_around, is_icy, is_leafy, is_pink, open_valley, pass_time, point_at,
@@ -251,4 +251,60 @@ test "the side view tells how deep the cold air is, and how high a tree's blosso
   point_at(tab, first_hedge, above: 0.8)
   expect tab.texts(css(".probe p")) == ["A hedge, with 0.00 m of cold air on top"]
   expect tab.count(css(".probe .hedge")) == 1
+}
+
+// ## Getting about
+
+test "the wheel zooms in, a tool still works under the pointer, and a drag moves the view" {
+  set_time_limit(2m)
+  tab = open_valley()
+  tab.scroll_by(css("canvas"), 0.0, -600.0)
+  tab.click("Peach")
+  tab.click("Pause")
+  pass_time(tab, 200ms)
+  expect brightness(tab.color_at(css("canvas"), 300.0, 43.0)) < 150  // The moon was there.
+
+  // These helpers still go by the first view, so here a place just stands for a pixel.
+  aside = open_meadow - vec2(5.0, 0.0)
+  expect count_around(tab, open_meadow, 1.5, is_pink) == 0
+  tap(tab, open_meadow)
+  pass_time(tab, 200ms)
+  expect count_around(tab, open_meadow, 1.5, is_pink) > 3
+
+  tab.pointer_down()
+  point_at(tab, aside)
+  tab.pointer_up()
+  pass_time(tab, 200ms)
+  expect count_around(tab, open_meadow, 1.5, is_pink) == 0
+  expect count_around(tab, aside, 1.5, is_pink) > 3
+}
+
+test "a fan can be placed with the keyboard alone" {
+  set_time_limit(2m)
+  tab = open_valley()
+  tab.focus(css("canvas"))
+  for key in ["3", "left", "left", "enter"] { tab.press(key) }
+  expect tab.texts(css(".hint b")) == ["2 spare."]
+}
+
+test "on a phone, every button is on the screen, and a pinch lays no hedge" {
+  set_time_limit(2m)
+  tab = open_blank_tab()
+  tab.add_gpu()
+  tab.add_touch_screen()
+  tab.resize(390, 800)
+  tab.visit("/")
+  pass_time(tab, 200ms)
+  for label in ["Cut gap", "Remove", "Pause", "Help"] {
+    box = tab.bounding_box(label)
+    expect box.x >= 0.0 and box.x + box.width <= 390.0 and box.y + box.height <= 800.0
+  }
+
+  tab.tap("Lay hedge")
+  tab.finger_down(css("canvas"), 200.0, 450.0)
+  tab.finger_down(css("canvas"), 240.0, 450.0, finger: 2)
+  tab.finger_move(css("canvas"), 280.0, 450.0, finger: 2)
+  tab.finger_up(finger: 2)
+  tab.finger_up()
+  expect tab.has_text(css(".probe"), "Mown grass")
 }

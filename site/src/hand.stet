@@ -1,23 +1,30 @@
-// The tool that's in the keeper's hand, and where it's pointing.
+// The tool that's in the keeper's hand, where it's pointing, and the part of the valley in view.
+import extra/gestures
 import shading { Vec2, vec2 }
-import extra/gestures { Motion }
 import widgets/toasts
 import ./game
 import ./rules/fans
 import ./rules/grid { Cell }
 import ./rules/tool { Tool }
 import ./scene/aim
-import ./scene/camera
+import ./scene/camera { Viewport }
 import ./scene/marker { Marker }
 
 pub var tool = Tool.cut
+pub var viewport = Viewport(1.0, 1.0)
 
 // Where the pointer is, in the picture.
 var point: Vec2? = none
 
+// A drag either works with the tool or moves the view, and which is settled when it begins.
+var is_stroking = false
 var pointers = gestures.Pointers.new()
 
 pub fn choose(chosen: Tool) { @tool = chosen }
+
+pub fn fit_view(width: F64, height: F64) {
+  if width != @viewport.width or height != @viewport.height { @viewport = Viewport(width, height) }
+}
 
 fn target(at: Vec2) -> Cell? { aim.target(game.valley, @tool, at) }
 
@@ -29,35 +36,40 @@ pub fn inspected() -> Cell? {
 
 pub fn marker() -> Marker? {
   cell = try target(try @point)
-  Marker {
-    center: aim.foot_of(game.valley, cell),
-    radius: if @tool == :fan { F32(fans.reach) } else { 1.5 },
-  }
+  radius: F32 = if @tool == :fan { F32(fans.reach) } else { 1.5 }
+  Marker { center: aim.foot_of(game.valley, cell), radius }
 }
 
-fn point_of(event: PointerEvent) -> Vec2 {
-  view = camera.whole_view(F32(event.width / max(event.height, 1.0)))
-  view.top_left + vec2(F32(event.x), F32(event.y)) * (view.size.x / F32(max(event.width, 1.0)))
-}
+// ## The pointer
 
 pub fn press(event: PointerEvent) {
-  if event.button != 0 { return }
   @pointers.press(event)
-  @point = point_of(event)
+  at = @viewport.point_under(event.x, event.y)
+  @point = at
+  @is_stroking = event.button == 0 and @pointers.count() == 1 and can_start_stroke(at)
+}
+
+fn can_start_stroke(at: Vec2) -> Bool {
+  cell = target(at) else return false
+  @tool == :hedge or (@tool == :cut and game.valley.land[cell].has_hedge)
 }
 
 pub fn move(event: PointerEvent) {
-  is_dragging = @pointers.move(event) is not none
-  if is_dragging and @tool.makes_strokes() and @point is some(from) {
-    stroke(from, point_of(event))
-  }
+  at = @viewport.point_under(event.x, event.y)
+  if @pointers.count() == 0 { @point = at }
 
   // While a press may still be a tap, the point stays where a stroke would start.
-  if is_dragging or @pointers.count() == 0 { @point = point_of(event) }
+  motion = @pointers.move(event) else return
+  if @is_stroking and @point is some(from) {
+    stroke(from, at)
+    @point = at
+  } else {
+    @viewport.follow(motion)
+  }
 }
 
 pub fn lift(event: PointerEvent) {
-  if @pointers.lift(event) { use_tool() }
+  if @pointers.lift(event) and event.button == 0 { use_tool() }
 }
 
 pub fn cancel(event: PointerEvent) { @pointers.cancel(event) }
@@ -66,6 +78,34 @@ pub fn cancel(event: PointerEvent) { @pointers.cancel(event) }
 pub fn leave(event: PointerEvent) {
   if not event.touch { @point = none }
 }
+
+pub fn turn_wheel(event: PointerEvent) {
+  event.prevent_default()
+  @viewport.follow(gestures.wheel(event, always_zooms: true))
+}
+
+// ## The keyboard
+
+// The arrows move the tool about, and Enter or Space uses it.
+pub fn press_key(event: KeyEvent) {
+  match event.key {
+    "ArrowLeft" => nudge(vec2(-1, 0))
+    "ArrowRight" => nudge(vec2(1, 0))
+    "ArrowUp" => nudge(vec2(0, -0.7))
+    "ArrowDown" => nudge(vec2(0, 0.7))
+    "Enter" | " " => use_tool()
+    else => return
+  }
+  event.prevent_default()
+}
+
+fn nudge(step: Vec2) {
+  shown = @viewport.camera()
+  from = @point else shown.top_left + shown.size * vec2(0.5, 0.6)
+  @point = (from + step).max(shown.top_left).min(shown.top_left + shown.size)
+}
+
+// ## Working
 
 fn use_tool() {
   at = @point else return

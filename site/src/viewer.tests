@@ -2,7 +2,7 @@
 import shading { Vec2 }
 import test_tabs { BrowserTab, TestColor, css, open_blank_tab, wait }
 import ./rules/terrain { Terrain }
-import ./scene/camera
+import ./scene/camera { Viewport }
 import ./scene/picture
 
 const width = 800
@@ -28,8 +28,8 @@ pub fn pass_time(tab: BrowserTab, time: Duration) {
 }
 
 // The pixel at which a place in the first valley is drawn, or a point `above` it in the picture.
-pub fn pixel_of(place: Vec2, above: F32 = 0.0) -> (F64, F64) {
-  view = camera.whole_view(F32(width) / F32(height))
+fn pixel_of(place: Vec2, above: F32 = 0.0) -> (F64, F64) {
+  view = Viewport(F64(width), F64(height)).camera()
   at = (picture.project(place, Terrain(1).height_at(place)) - view.top_left) / view.size
   (F64(at.x) * F64(width), F64(at.y - above / view.size.y) * F64(height))
 }

@@ -18,6 +18,10 @@ pub view Help() {
       "At dawn, frost shows where the cold lay deepest. Trees that bloom grow taller, and their fruit "
       "buys saplings. Mown grass and plowed earth bear twice as much as the hillsides."
     </p>
+    <p>
+      "Scroll or pinch to zoom, and drag to look around. Without a pointer, the arrow keys move your "
+      "tool and Enter uses it."
+    </p>
     <shortcuts.Sheet commands={commands.all}/>
     <footer>
       <button class="primary" on.click={commands.run(:help)}>"Back to the valley"</button>

@@ -13,9 +13,6 @@ pub table Tool | label: Str  | hint: Str {
   clear        | "Remove"    | "Click a fan to take it away, or a fruit tree to dig it up."
 }
 
-// Whether dragging it works on each cell along the way.
-pub fn Tool.makes_strokes(self) -> Bool { self is :cut | :hedge }
-
 pub fn Tool.variety(self) -> Variety? { Variety.from_name(@name) }
 
 pub fn Tool.apply(self, edit valley: Valley, cell: Cell) {
