@@ -1,9 +1,10 @@
-import shading { vec2 }
+import shading { Vec2, vec2 }
 import test_tabs { BrowserTab, css, open_blank_tab, open_tab, wait }
 import ./rules/valley { Valley }
+import ./scene/walker
 import ./viewer {
-  brightness, color_of, count_around, is_icy, is_leafy, is_pink, open_valley, pass_time, point_at,
-  tap,
+  brightness, color_of, count_around, is_icy, is_lamplit, is_leafy, is_pink, open_valley, pass_time,
+  point_at, tap,
 }
 
 with test_tabs
@@ -68,6 +69,10 @@ test "buds are pink by night, and turn blue only on the boughs that the cold has
   expect count_around(tab, high_peach, low_bough, is_pink) > 3
 }
 
+fn petals_seen(tab: BrowserTab, place: Vec2) -> Int {
+  [0.6, 1.0, 1.4, 1.8, 2.2, 2.6].sum(above => count_around(tab, place, F32(above), is_pink))
+}
+
 test "morning shows white frost where the fog lay, and blossom where it didn't reach" {
   set_time_limit(3m)
   tab = open_valley()
@@ -86,9 +91,12 @@ test "morning shows white frost where the fog lay, and blossom where it didn't r
   expect count_around(tab, middling_peach, low_bough, is_pink) == 0
   expect count_around(tab, low_peach, high_bough, is_pink) == 0
 
+  // Petals blow past on the lee side of a tree in bloom.
+  expect petals_seen(tab, high_peach + vec2(3.5, 0.0)) > 0
+
   expect tab.texts(css(".blossom")) == ["65% of the blossom is alive"]
   expect tab.texts(css(".report > *")) == [
-    "57 of 65 trees in bloom",
+    "58 of 65 trees in bloom",
     "That's 562 baskets of fruit, which will buy 7 saplings.",
     "Next spring: light frost, −2 °C.",
   ]
@@ -96,6 +104,27 @@ test "morning shows white frost where the fog lay, and blossom where it didn't r
   pass_time(tab, 12s)
   expect tab.texts(css(".forecast")) == ["Spring 2 · Light frost, −2 °C"]
   expect tab.count(css(".report")) == 0 and brightness(color_of(tab, hollow)) < 130
+}
+
+test "the cottage's windows are lit, and there are sheep on the hill" {
+  set_time_limit(2m)
+  tab = open_valley()
+  valley = Valley(1)
+  expect count_around(tab, valley.terrain.homestead + vec2(1.55, 0.0), 1.3, is_lamplit) > 3
+
+  // A few are behind a hedge or a tree.
+  flock = walker.new_flock(valley)
+  expect flock.count(sheep => brightness(color_of(tab, sheep.place, above: 0.7)) > 85) >= 9
+}
+
+test "wisps of mist streak a slope that the cold air is running down" {
+  set_time_limit(2m)
+  tab = open_valley()
+  slope = List.filled_by(30, k => vec2(83.0 + F32(k) * 0.25, 24.0))
+  before = slope.map(place => brightness(color_of(tab, place)))
+  pass_time(tab, 2s)
+  changes = List.filled_by(30, k => (brightness(color_of(tab, slope[k])) - before[k]).abs())
+  expect changes.count(change => change > 8) >= 4
 }
 
 // ## The keeper's work
@@ -138,7 +167,7 @@ test "a sapling can be planted in a meadow and dug up again, but not planted in 
   tap(tab, vec2(50.0, 2.0))
   pass_time(tab, 1s)
   expect tab.texts(css(".hint b")) == ["7 saplings left."]
-  expect tab.is_visible("Fruit trees won't grow in woodland or water.")
+  expect tab.is_visible("A fruit tree needs open soil.")
   expect count_around(tab, open_meadow, 1.1, is_pink) > 3
 
   tab.click("Remove")
@@ -157,6 +186,19 @@ test "a fan has a red lamp on its mast, and a ring shows how far it will reach" 
   expect lamp.r > 180 and lamp.g < 130
   expect tab.texts(css(".hint b")) == ["2 spare."]
   expect count_around(tab, open_meadow, -5.44, color => Int(color.r) > Int(color.b) + 20) >= 5
+}
+
+test "the keeper comes with a lantern to where the work was done" {
+  set_time_limit(2m)
+  tab = open_valley()
+  lantern = open_meadow + vec2(2.77, 0.0)
+  tab.click("Pear")
+  tap(tab, open_meadow)
+  tab.hover("Fan")
+  pass_time(tab, 200ms)
+  expect count_around(tab, lantern, 1.0, is_lamplit) == 0
+  pass_time(tab, 4s)
+  expect count_around(tab, lantern, 1.0, is_lamplit) > 3
 }
 
 test "the valley is still there after the browser takes its GPU away" {

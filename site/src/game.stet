@@ -14,6 +14,7 @@ const most_steps_per_frame = 24.0
 
 pub var seed = 1
 pub var valley = opened(1)
+pub var last_worked: Cell? = none
 pub var is_paused = false
 pub var is_hurrying = false
 
@@ -28,7 +29,7 @@ fn opened(valley_seed: Int) -> Valley {
 
 pub fn move_to_next_valley() {
   @seed += 1
-  @valley = opened(@seed)
+  (@valley, @last_worked) = (opened(@seed), none)
 }
 
 pub fn toggle_pause() { @is_paused = not @is_paused }
@@ -46,4 +47,7 @@ pub fn advance(seconds: F64) {
   }
 }
 
-pub fn work(tool: Tool, cell: Cell) { tool.apply(edit @valley, cell) }
+pub fn work(tool: Tool, cell: Cell) {
+  tool.apply(edit @valley, cell)
+  @last_worked = cell
+}

@@ -1,6 +1,6 @@
 // The tool that's in the keeper's hand, where it's pointing, and the part of the valley in view.
-import extra/gestures
 import shading { Vec2, vec2 }
+import extra/gestures
 import widgets/toasts
 import ./game
 import ./rules/fans
@@ -96,6 +96,7 @@ pub fn press_key(event: KeyEvent) {
     "Enter" | " " => use_tool()
     else => return
   }
+
   event.prevent_default()
 }
 

@@ -77,3 +77,5 @@ pub fn is_icy(color: TestColor) -> Bool { Int(color.b) > Int(color.r) + 70 and c
 
 // By moonlight, a hedge is darker than the grass.
 pub fn is_leafy(color: TestColor) -> Bool { color.g > color.r and brightness(color) < 52 }
+
+pub fn is_lamplit(color: TestColor) -> Bool { color.r > 190 and Int(color.r) > Int(color.b) + 50 }

@@ -27,7 +27,7 @@ test "each cover makes its own amount of cold air, and a hedge makes none" {
   var land = hedged_slope(), air = Air()
   for k, cover in Cover.all { land[k].cover = cover }
   air.form(land, 3)
-  expect air.depths[..6] == [21, 15, 9, 6, 3, 0]
+  expect air.depths[..7] == [21, 15, 9, 6, 3, 3, 0]
   expect air.depths[hedge_row * columns] == 0
 }
 

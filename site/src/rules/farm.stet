@@ -32,15 +32,21 @@ fn field_at(terrain: Terrain, at: Vec2) -> Field {
   Field { band, strip: if across < 0.0 { -steps_out } else { steps_out } }
 }
 
+// How far a place is from the cottage, where the edge of its yard is 1.
+fn from_homestead(terrain: Terrain, at: Vec2) -> F32 {
+  ((at - terrain.homestead) / vec2(4.0, 2.0)).length()
+}
+
 fn cover_at(terrain: Terrain, at: Vec2) -> Cover {
   field = field_at(terrain, at)
   if terrain.is_water(at) { return :water }
+  if from_homestead(terrain, at) < 1.0 { return :yard }
   if field.strip == 0 and field.band > 0 or terrain.from_hollow(at) < 1.0 { return :sward }
   if not field.is_wild() {
     return if field.chance(terrain, 0) < 0.25 { :plowed } else { :meadow }
   }
 
-  if terrain.ripple(at, 9.0) > 0.1 { :wood } else { :heath }
+  if terrain.ripple(at, 9.0) > 0.1 and from_homestead(terrain, at) > 1.7 { :wood } else { :heath }
 }
 
 // Hedges always cross the valley's floor. Elsewhere, only some of the boundaries have one.
@@ -59,6 +65,7 @@ fn is_hedged(terrain: Terrain, field: Field, next: Field) -> Bool {
 fn has_hedge_at(terrain: Terrain, at: Vec2) -> Bool {
   field = field_at(terrain, at)
   terrain.from_hollow(at) > 1.15
+    and from_homestead(terrain, at) > 1.3
     and [vec2(1.0, 0.0), vec2(0.0, 1.0)].any(
       step => is_hedged(terrain, field, field_at(terrain, at + step))
     )

@@ -10,6 +10,7 @@ pub table Cover | label: Str     | chill: Size | soil: Size {
   sward         | "Mown grass"   | 3           | 2
   plowed        | "Plowed earth" | 2           | 2
   wood          | "Woodland"     | 1           | 0
+  yard          | "Farmyard"     | 1           | 0
   water         | "Water"        | 0           | 0
 }
 

@@ -1,7 +1,7 @@
 // The shape of a valley, which is made from a seed. Places are measured in cells, with a cell's
 // center at its column and row, and heights are in meters.
 import math { tau }
-import shading { Vec2, exp, mix, noise, random, sin, smoothstep, vec2 }
+import shading { Vec2, exp, mix, noise, random, round, sin, smoothstep, vec2 }
 import ./grid { Cell, columns, rows }
 
 // A dip in the hillside, from which cold air can only leave by spilling over the rim.
@@ -14,15 +14,24 @@ pub const spring_row: F32 = 4.0
 pub const brook_half_width: F32 = 0.6
 pub const pond_reach: F32 = 0.42
 
-pub type Terrain { seed: Int, pub readonly hollows: List<Hollow> = [] }
+// `homestead` is where the keeper's cottage stands.
+pub type Terrain {
+  seed: Int,
+  pub readonly hollows: List<Hollow> = [],
+  pub readonly homestead: Vec2 = Vec2.zero(),
+}
 
 pub fn Terrain.new(seed: Int) -> Terrain {
   var terrain = Terrain { seed }
 
+  // The cottage is high up, out of the frost, and across the brook from the first hollow.
+  first_side: F32 = if seed % 2 == 0 { -1.0 } else { 1.0 }
+  terrain.homestead = vec2(round(terrain.brook_at(4.0) - first_side * 13.0), 4.0)
+
   // The hollows go from side to side on the way down, so that none cuts into another's rim.
   for k in 0..4 {
     row = 11.0 + F32(k) * 10.0 + terrain.chance(10 + k) * 2.0
-    side: F32 = if (k + seed) % 2 == 0 { -1.0 } else { 1.0 }
+    side = if k % 2 == 0 { first_side } else { -first_side }
     column = terrain.brook_at(row) + side * (29.0 + terrain.chance(20 + k) * 6.0)
     terrain.hollows.push(Hollow {
       center: vec2(column.clamp(12.0, F32(columns) - 13.0), row),

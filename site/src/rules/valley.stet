@@ -94,7 +94,7 @@ pub fn Valley.harvest(self) -> Harvest {
 
 pub table Refusal  | message: Str {
   no_saplings      | "There are no saplings left. A good harvest earns more."
-  no_soil          | "Fruit trees won't grow in woodland or water."
+  no_soil          | "A fruit tree needs open soil."
   no_room          | "There isn't room here."
   too_wet          | "A fan can't stand in water."
   no_hedge         | "There's no hedge here to cut."

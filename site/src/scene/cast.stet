@@ -1,15 +1,22 @@
 // Works out which figures stand where, from the state of the valley.
-import shading { Vec2, random, vec2 }
+import shading { Rgb, Vec2, random, saturate, sin, vec2 }
 import ../rules/grid { Cell, cell_count, column_of, columns, row_of }
-import ../rules/terrain { place_of }
+import ../rules/terrain { cell_under, place_of }
 import ../rules/tree { Tree }
 import ../rules/valley { Valley }
+import ./figures/fan
 import ./figures/figure { Figure, Shape }
 import ./figures/fruit_tree { FruitTree }
+import ./figures/homestead { Gait, flame, lantern_at }
+import ./glimmers { Glow }
 import ./picture { meters }
+import ./walker { Walker }
 
 // Figures are drawn larger than the map's own scale, and the fruit trees most of all.
 const bush_scale: F32 = 0.85
+const cottage_scale: F32 = 1.15
+const sheep_scale: F32 = 1.15
+const keeper_scale: F32 = 1.4
 const fan_scale: F32 = 1.45
 const fruit_tree_scale: F32 = 1.65
 
@@ -32,8 +39,14 @@ fn standing(
   }
 }
 
-pub fn figures_in(valley: Valley) -> List<Figure> {
+pub fn figures_in(valley: Valley, keeper: Walker, flock: [Walker]) -> List<Figure> {
   var figures = valley.trees.map(tree => fruit_tree_figure(valley, tree))
+  figures.push(standing(valley, cell_of(valley.terrain.homestead), :cottage, cottage_scale))
+  figures.push(walking(valley, keeper, :keeper(gait_of(keeper)), keeper_scale, 0))
+  for k, sheep in flock {
+    figures.push(walking(valley, sheep, :sheep(gait_of(sheep)), sheep_scale, k))
+  }
+
   for cell in valley.fans { figures.push(standing(valley, cell, :fan, fan_scale)) }
   for cell, plot in valley.land {
     if plot.has_hedge {
@@ -45,6 +58,42 @@ pub fn figures_in(valley: Valley) -> List<Figure> {
 
   figures.sort_by(figure => figure.row)
   figures
+}
+
+// The lights that some of those figures carry.
+pub fn glows_of(figures: [Figure]) -> List<Glow> {
+  figures.filter_map(figure => match figure.shape {
+    :cottage => glow_at(figure, vec2(0, -0.2), 12.0, flame * 0.5)
+    :keeper(gait) => glow_at(figure, lantern_at * vec2(gait.facing, 1), 6.5, flame * 0.8)
+    :fan => glow_at(figure, fan.hub, 2.5, fan.beacon_color * 0.5)
+    else => none
+  })
+}
+
+fn glow_at(figure: Figure, at: Vec2, radius: F32, color: Rgb) -> Glow? {
+  Glow { center: figure.foot + at * vec2(1, -1) * figure.scale, radius, color }
+}
+
+fn cell_of(place: Vec2) -> Cell {
+  cell_under(place) else panic("figures stay inside the valley")
+}
+
+fn gait_of(walker: Walker) -> Gait {
+  Gait {
+    facing: walker.facing,
+    swing: sin(walker.walked * 5.0) * saturate(1.0 - walker.rested * 4.0),
+  }
+}
+
+fn walking(valley: Valley, walker: Walker, shape: Shape, scale: F32, number: Int) -> Figure {
+  Figure {
+    shape,
+    row: walker.place.y,
+    foot: picture.project(walker.place, valley.terrain.height_at(walker.place)),
+    scale,
+    seed: random(number),
+    fog: meters(valley.air.depths[cell_of(walker.place)]),
+  }
 }
 
 fn fruit_tree_figure(valley: Valley, tree: Tree) -> Figure {

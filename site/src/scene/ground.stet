@@ -73,11 +73,11 @@ fn triangles() -> List<u32> {
 
 // Water is drawn from the terrain's own curves, and has mown grass for its banks.
 table channels_of(cover: Cover) -> Rgba {
-  :meadow          => rgba(0, 0, 0, 0)
-  :sward or :water => rgba(1, 0, 0, 0)
-  :plowed          => rgba(0, 1, 0, 0)
-  :heath           => rgba(0, 0, 1, 0)
-  :wood            => rgba(0, 0, 0, 1)
+  :meadow                   => rgba(0, 0, 0, 0)
+  :sward or :water or :yard => rgba(1, 0, 0, 0)
+  :plowed                   => rgba(0, 1, 0, 0)
+  :heath                    => rgba(0, 0, 1, 0)
+  :wood                     => rgba(0, 0, 0, 1)
 }
 
 pub const sheet_options = g.PipelineOptions { blend: :alpha, depth: :ignore, cull: :neither }

@@ -4,6 +4,7 @@ import browser
 import gpu
 import graphics as g
 import shading { Camera2d, black }
+import ../rules/grid { Cell }
 import ../rules/valley { Valley }
 import ./aim
 import ./air_map { AirMap }
@@ -11,19 +12,31 @@ import ./cast
 import ./figures/fan
 import ./figures/figure
 import ./fog
+import ./glimmers
 import ./ground { Ground }
 import ./light { Light }
 import ./marker { Marker }
 import ./sky
+import ./walker { Keeper, Walker }
 import ./wisps
 
-pub type Scene { ground: Ground, air: AirMap, time: F64 = 0.0 }
+pub type Scene { ground: Ground, air: AirMap, keeper: Keeper, flock: List<Walker>, time: F64 = 0.0 }
 
 pub fn Scene.new(valley: Valley) -> Scene {
-  Scene { ground: Ground(valley.terrain, valley.land), air: AirMap() }
+  Scene {
+    ground: Ground(valley.terrain, valley.land),
+    air: AirMap(),
+    keeper: Keeper(valley),
+    flock: walker.new_flock(valley),
+  }
 }
 
-pub fn Scene.advance(edit self, seconds: F64) { @time += seconds }
+// `errand` is the last cell that the player worked on.
+pub fn Scene.advance(edit self, valley: Valley, errand: Cell?, seconds: F64) {
+  @time += seconds
+  @keeper.step(valley, errand, F32(seconds))
+  walker.graze(edit @flock, valley, F32(seconds))
+}
 
 pub fn Scene.draw(
   self,
@@ -33,7 +46,8 @@ pub fn Scene.draw(
   marker: Marker?,
 ) {
   @air.update(valley)
-  figures = gpu.Buffer.of(cast.figures_in(valley))
+  standing = cast.figures_in(valley, @keeper.walker, @flock)
+  figures = gpu.Buffer.of(standing)
   frame = g.Frame.new(canvas)
   light = Light(valley.tick, F32(@time))
   pixel_size = camera.size.y / F32(frame.height)
@@ -49,7 +63,9 @@ pub fn Scene.draw(
     fog.draw(edit pass, @ground, @air, light)
     wisps.draw(edit pass, @ground, @air, light)
     fan.draw_swirls(edit pass, valley.fans.map(cell => aim.foot_of(valley, cell)), light)
+    glimmers.draw_glows(edit pass, cast.glows_of(standing), light)
     figure.draw(edit pass, figures, light, pixel_size)
+    glimmers.draw_petals(edit pass, valley, light)
     if marker is some(ring) { ring.draw(edit pass, pixel_size) }
   })
 }

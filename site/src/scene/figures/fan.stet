@@ -8,8 +8,9 @@ import ../light { Light }
 import ../picture { foreshortening }
 import ./brush { Brush }
 
-const hub = vec2(0, 3.6)
+pub const hub = vec2(0, 3.6)
 const blade_length: F32 = 1.25
+pub const beacon_color = rgb(1.6, 0.12, 0.05)
 const steel = rgb(0.75, 0.78, 0.8)
 
 pub fn paint(edit brush: Brush, seed: F32) {
@@ -30,7 +31,7 @@ pub fn paint(edit brush: Brush, seed: F32) {
   }
 
   beacon = 0.75 + 0.25 * sin(brush.light.time * 3.0 + seed * 6.0)
-  brush.shine((brush.at - hub).length() - 0.16, rgb(1.6, 0.12, 0.05) * beacon)
+  brush.shine((brush.at - hub).length() - 0.16, beacon_color * beacon)
 }
 
 // Spirals of mist wind in toward each fan's foot, from as far as it reaches.

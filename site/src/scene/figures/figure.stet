@@ -9,8 +9,17 @@ import ./brush { Brush }
 import ./fan
 import ./fruit_tree { FruitTree }
 import ./greenery
+import ./homestead { Gait }
 
-pub type Shape = bush(spill: F32) | oak | fir | fruit_tree(FruitTree) | fan
+pub type Shape =
+  | bush(spill: F32)
+  | oak
+  | fir
+  | fruit_tree(FruitTree)
+  | fan
+  | cottage
+  | keeper(Gait)
+  | sheep(Gait)
 
 // Half the width of the box that a shape is painted in, and its height, in meters.
 table extent_of(shape: Shape) -> Vec2 {
@@ -19,6 +28,9 @@ table extent_of(shape: Shape) -> Vec2 {
   :fir           => vec2(1.4, 4.9)
   :fruit_tree(_) => vec2(1.4, 2.8)
   :fan           => vec2(1.35, 4.95)
+  :cottage       => vec2(3.2, 5.9)
+  :keeper(_)     => vec2(0.8, 1.95)
+  :sheep(_)      => vec2(0.85, 1.05)
 }
 
 // The box goes this far below the ground, since a round bush does.
@@ -73,6 +85,9 @@ fn Figure.color_at(self, point: Vec2, light: Light, pixel_size: F32) -> Rgba? {
     :fir => greenery.paint_fir(edit brush, @seed)
     :fruit_tree(tree) => tree.paint(edit brush, @seed, @fog)
     :fan => fan.paint(edit brush, @seed)
+    :cottage => homestead.paint_cottage(edit brush)
+    :keeper(gait) => homestead.paint_keeper(edit brush, gait)
+    :sheep(gait) => homestead.paint_sheep(edit brush, gait, @seed)
   }
 
   if brush.paint.a < 0.003 { return none }

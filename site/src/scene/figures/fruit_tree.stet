@@ -24,9 +24,17 @@ pub fn FruitTree.of(tree: Tree) -> FruitTree {
     lowest: meters(tree.height_of(0)),
     spacing: meters(tree.height_of(1) - tree.height_of(0)),
     spread: F32(tree.stature()) / 100.0,
-    alive: vec3(F32(tree.blossom[0]), F32(tree.blossom[1]), F32(tree.blossom[2]))
-      / F32(full_blossom),
+    alive: vec3(shown(tree.blossom[0]), shown(tree.blossom[1]), shown(tree.blossom[2])),
     petals: petal_color(tree.variety),
+  }
+}
+
+// A bough with any life in it keeps one cluster, so each tree that's counted in bloom has flowers.
+fn shown(blossom: Int) -> F32 {
+  if blossom == 0 {
+    0.0
+  } else {
+    mix(1.0 / F32(clusters_per_bough), 1.0, F32(blossom) / F32(full_blossom))
   }
 }
 
