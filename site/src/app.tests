@@ -74,7 +74,7 @@ fn petals_seen(tab: BrowserTab, place: Vec2) -> Int {
 }
 
 test "morning shows white frost where the fog lay, and blossom where it didn't reach" {
-  set_time_limit(3m)
+  set_time_limit(5m)
   tab = open_valley()
   pass_time(tab, 72s)
   expect brightness(tab.color_at(css("canvas"), 700.0, 30.0)) > 150
@@ -104,6 +104,10 @@ test "morning shows white frost where the fog lay, and blossom where it didn't r
   pass_time(tab, 12s)
   expect tab.texts(css(".forecast")) == ["Spring 2 · Light frost, −2 °C"]
   expect tab.count(css(".report")) == 0 and brightness(color_of(tab, hollow)) < 130
+
+  // The second frost is lighter than the first.
+  pass_time(tab, 80s)
+  expect tab.is_visible("It's your best harvest yet.")
 }
 
 test "the cottage's windows are lit, and there are sheep on the hill" {

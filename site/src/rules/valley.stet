@@ -22,6 +22,7 @@ pub type Valley {
   pub readonly fans: List<Cell> = [],
   stirring: Stirring,
   pub readonly saplings: Int = first_saplings,
+  pub readonly best_baskets: Int? = none,
   pub readonly year: Int = 1,
   pub readonly tick: Tick = 0,
 }
@@ -67,7 +68,9 @@ pub fn Valley.step(edit self) {
 }
 
 fn Valley.begin_next_spring(edit self) {
-  @saplings += @harvest().saplings()
+  harvest = @harvest()
+  @saplings += harvest.saplings()
+  @best_baskets = max(harvest.baskets, @best_baskets else 0)
   @trees = @trees.map(tree => tree.next_spring())
   @air.begin_night()
   (@year, @tick) = (@year + 1, 0)

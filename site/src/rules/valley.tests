@@ -115,9 +115,16 @@ test "a tree needs soil, room and a sapling" {
 test "a harvest earns saplings for the next spring" {
   var valley = Valley(1)
   valley.run_until(day_length - 1)
-  earned = valley.harvest().baskets / 80
+  baskets = valley.harvest().baskets
   valley.step()
-  expect earned > 0 and valley.saplings == 8 + earned
+  expect baskets > 80 and valley.saplings == 8 + baskets / 80 and valley.best_baskets == baskets
+}
+
+test "a poor harvest leaves the record of the best one as it was" {
+  var valley = empty_valley()
+  (valley.best_baskets, valley.tick) = (500, day_length - 1)
+  valley.step()
+  expect valley.year == 2 and valley.best_baskets == 500
 }
 
 test "a hedge can be laid anywhere but on a tree, and cut three cells at a time" {

@@ -119,7 +119,7 @@ fn field_color(place: Vec2, covers: Rgba, patches: F32, grain: F32) -> Rgb {
   meadow = rgb(0.11, 0.2, 0.06).mix(rgb(0.27, 0.3, 0.1), patches) * (0.55 + grain * 0.9)
   sward =
     rgb(0.08, 0.19, 0.06).mix(rgb(0.17, 0.27, 0.07), patches) * (0.75 + mowing * 0.1 + grain * 0.4)
-  plowed = rgb(0.17, 0.105, 0.07) * (0.65 + furrows * 0.2 + grain * 0.6)
+  plowed = rgb(0.16, 0.12, 0.075) * (0.65 + furrows * 0.2 + grain * 0.6)
   heather = smoothstep(0.42, 0.62, patches * 0.6 + grain * 0.4)
   heath = rgb(0.15, 0.2, 0.06).mix(rgb(0.17, 0.12, 0.085), heather) * (0.6 + grain * 0.8)
   wood = rgb(0.07, 0.1, 0.05) * (0.5 + grain)

@@ -64,7 +64,8 @@ const moments: [(Int, Palette); _] = [
 ]
 
 // `time` is in seconds, and drives whatever sways or twinkles. `source` points at the sun or the
-// moon, with z up. `night`, `frost` and `bloom` each run from 0 to 1.
+// moon, with z up. The rest run from 0 to 1. `buds` falls to 0 as one spring gives way to the next,
+// so that new blossom doesn't appear all at once.
 pub data Light {
   time: F32,
   palette: Palette,
@@ -74,6 +75,7 @@ pub data Light {
   night: F32,
   frost: F32,
   bloom: F32,
+  buds: F32,
 }
 
 // Eases from 0 to 1 between two ticks.
@@ -100,6 +102,7 @@ pub fn Light.new(tick: Tick, time: F32) -> Light {
     night: between(second, nightfall, tick) * (1.0 - morning),
     frost: between(first_light - 4 * second, first_light + 5 * second, tick) * lasting,
     bloom: between(sunrise - 4 * second, sunrise + 3 * second, tick) * lasting,
+    buds: between(0, 3 * second, tick) * lasting,
   }
 }
 
@@ -127,4 +130,5 @@ test "the light is the same at the end of one day as at the start of the next" {
   expect last.palette.beam.r.is_near(first.palette.beam.r, 0.001)
   expect last.source.x.is_near(first.source.x, 0.001)
   expect last.frost < 0.001 and last.bloom < 0.001 and first.frost == 0.0 and first.bloom == 0.0
+  expect last.buds < 0.001 and first.buds == 0.0 and Light(nightfall, 0.0).buds == 1.0
 }

@@ -89,6 +89,11 @@ fn Bough.paint_blossom(self, edit brush: Brush, color: Rgb, spread: F32) {
     center = vec2((scatter.x * 2.0 - 1.0) * @tip.x, @tip.y + (scatter.y - 0.45) * 0.34)
     life = saturate(@alive * F32(clusters_per_bough) - F32(clusters_per_bough - 1 - cluster))
     radius = mix(0.05, mix(0.13, 0.3, bloom) * spread, life)
-    brush.ball(center, radius, withered.mix(color, life), florets * mix(1.2, 0.7, bloom))
+    brush.ball(
+      center,
+      max(radius * brush.light.buds, 0.001),
+      withered.mix(color, life),
+      florets * mix(1.2, 0.7, bloom),
+    )
   }
 }
