@@ -34,7 +34,9 @@ view Report(harvest: Harvest) {
       "{harvest.saplings().with_noun("sapling", "saplings")}."
     </p>
     if game.valley.best_baskets is some(best) {
-      <p>if harvest.baskets > best { "It's your best harvest yet." } else { "Your best was {best}." }</p>
+      <p>
+        if harvest.baskets > best { "It's your best harvest yet." } else { "Your best was {best}." }
+      </p>
     }
     <p>"Next spring: {next.label.lower_ascii()}, −{next.degrees} °C."</p>
   </div>

@@ -49,10 +49,11 @@ pub fn draw_shadows(edit pass: g.RenderPass, figures: gpu.Buffer<Figure>, light:
       center = figure.foot + vec2(light.source.x * size.y * -0.22, 0.12)
       Quad { center, across: vec2(size.x * 1.15, 0.15), down: vec2(0, size.x * 0.45) }
     },
-    (pixel, _) => {
-      (light.palette.ambient * 0.03).with_alpha(
-        smoothstep(0.5, 0.12, (pixel.uv - 0.5).length()) * 0.5
-      )
+    (pixel, figure) => {
+      // A figure on the ridge would cast its shadow on the sky.
+      strength = smoothstep(0.5, 2.5, figure.row) * 0.5
+      falloff = smoothstep(0.5, 0.12, (pixel.uv - 0.5).length())
+      (light.palette.ambient * 0.03).with_alpha(falloff * strength)
     },
   )
 }
