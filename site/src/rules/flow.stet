@@ -101,6 +101,11 @@ pub spec fn is_overtopped(land: Land, depths: Depths, cell: Cell, level: Int) ->
   }
 }
 
+// However many ways its air runs at once, a cell is never left with less than nothing.
+pub proof fn never_overdrawn(land: Land, depths: Depths, cell: Cell) {
+  claim depths[cell] + Currents.over(land, depths).gain(cell) >= 0
+}
+
 // The depths after one step, and the currents that led to them.
 pub fn slide(land: Land, depths: Depths) -> (Depths, Currents) {
   // Every liter is still in the valley, or has left by its mouth.

@@ -16,6 +16,10 @@ pub table Tool | label: Str  | hint: Str {
 pub fn Tool.variety(self) -> Variety? { Variety.from_name(@name) }
 
 pub fn Tool.apply(self, edit valley: Valley, cell: Cell) {
+  // No tool makes cold air, or carries any from one cell to another.
+  claim valley.air.formed == old valley.air.formed
+  claim every other: Cell { valley.air.depths[other] <= (old valley.air.depths)[other] }
+
   match self {
     :cut => valley.cut_gap(cell)
     :hedge => valley.lay_hedge(cell)

@@ -40,6 +40,11 @@ pub fn Valley.weather(self) -> Weather { calendar.weather_in(@year) }
 pub fn Valley.phase(self) -> Phase { calendar.phase_at(@tick) }
 
 pub fn Valley.step(edit self) {
+  claim @land == old @land
+
+  // The frost's record is never less than the air that's there.
+  claim every cell: Cell { @air.deepest[cell] >= @air.depths[cell] }
+
   // The air that reaches the top of a hedge has come from a pool that stood higher than that.
   claim every cell: Cell {
     if @land[cell].has_hedge and @air.depths[cell] > (old @air.depths)[cell] {
@@ -47,13 +52,14 @@ pub fn Valley.step(edit self) {
     }
   }
 
-  // A bough only loses blossom while the cold air at its own tree is deeper than it is high.
+  // A living bough loses blossom just when the cold air at its own tree is deeper than it is high.
+  // The step that begins a new spring harms none.
   claim @trees.size == old @trees.size
   claim every k, tree in @trees {
     every bough: Bough {
-      if tree.blossom[bough] < (old @trees)[k].blossom[bough] {
-        @air.depths[tree.cell] > tree.height_of(bough)
-      }
+      before = (old @trees)[k].blossom[bough]
+      (tree.blossom[bough] < before)
+        == (@tick > 0 and before > 0 and @air.depths[tree.cell] > tree.height_of(bough))
     }
   }
 
