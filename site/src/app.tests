@@ -1,4 +1,4 @@
-import shading { Vec2, vec2 }
+import shading { Vec2, direction, vec2 }
 import test_tabs { BrowserTab, css, open_blank_tab, open_tab, wait }
 import ./rules/valley { Valley }
 import ./scene/walker
@@ -29,12 +29,18 @@ const low_peach = vec2(63.0, 41.0)
 const low_bough: F32 = 0.82
 const high_bough: F32 = 2.3
 
-test "the night sky is dark blue, with a moon in it and trees against it" {
+test "the night sky is dark blue, with a moon and stars in it and trees against it" {
   set_time_limit(2m)
   tab = open_valley()
   sky = tab.color_at(css("canvas"), 700.0, 30.0)
   expect brightness(sky) < 70 and sky.b > sky.r + 20
   expect brightness(tab.color_at(css("canvas"), 300.0, 43.0)) > 190
+
+  stars = List.filled_by(
+    400,
+    k => tab.color_at(css("canvas"), F64(480 + k % 100 * 2), F64(2 + k / 100 * 3)),
+  )
+  expect stars.any(color => color.r > 110)
 
   // The wood at the head of the valley hides the far hills.
   expect count_around(tab, vec2(49.0, 0.0), 1.2, color => color.b < 85) > 10
@@ -77,7 +83,8 @@ test "morning shows white frost where the fog lay, and blossom where it didn't r
   set_time_limit(5m)
   tab = open_valley()
   pass_time(tab, 72s)
-  expect brightness(tab.color_at(css("canvas"), 700.0, 30.0)) > 150
+  expect 150 < brightness(tab.color_at(css("canvas"), 700.0, 30.0)) < 235
+  expect brightness(tab.color_at(css("canvas"), 398.0, 12.0)) > 250  // This is the sun.
   expect brightness(color_of(tab, hollow)) > 170 and brightness(color_of(tab, behind_hedge)) > 170
 
   (grass, earth) = (color_of(tab, vec2(46.0, 50.0)), color_of(tab, vec2(23.0, 47.0)))
@@ -115,6 +122,9 @@ test "the cottage's windows are lit, and there are sheep on the hill" {
   tab = open_valley()
   valley = Valley(1)
   expect count_around(tab, valley.terrain.homestead + vec2(1.55, 0.0), 1.3, is_lamplit) > 3
+
+  glow = color_of(tab, valley.terrain.homestead + vec2(0.0, 0.7))
+  expect glow.r > glow.b
 
   // A few are behind a hedge or a tree.
   flock = walker.new_flock(valley)
@@ -190,6 +200,26 @@ test "a fan has a red lamp on its mast, and a ring shows how far it will reach" 
   expect lamp.r > 180 and lamp.g < 130
   expect tab.texts(css(".hint b")) == ["2 spare."]
   expect count_around(tab, open_meadow, -5.44, color => Int(color.r) > Int(color.b) + 20) >= 5
+}
+
+// With the night paused, nothing else in the picture changes.
+test "a fan swirls the air around it, and casts a shadow" {
+  set_time_limit(2m)
+  tab = open_valley()
+  tab.click("Pause")
+  tab.click("Fan")
+  pass_time(tab, 200ms)
+  ring = List.filled_by(20, k => open_meadow + direction(F32(k) * 0.15) * 4.0)
+  shade = open_meadow + vec2(1.2, 0.3)
+  before = ring.map(place => brightness(color_of(tab, place)))
+  unshaded = brightness(color_of(tab, shade))
+
+  tap(tab, open_meadow)
+  tab.hover("Fan")
+  pass_time(tab, 200ms)
+  gains = List.filled_by(20, k => brightness(color_of(tab, ring[k])) - before[k])
+  expect gains.count(gain => gain > 10) >= 3
+  expect brightness(color_of(tab, shade)) < unshaded - 5
 }
 
 test "the keeper comes with a lantern to where the work was done" {
