@@ -114,26 +114,17 @@ pub table Refusal  | message: Str {
 const elbow_room = 5
 const shears_reach = 2
 
-// The position in `trees` of the nearest one, if it's within arm's length.
-pub fn Valley.tree_near(self, cell: Cell) -> Int? {
-  nearest = try @trees.min_by(tree => grid.distance_squared(tree.cell, cell))
-  if grid.distance_squared(nearest.cell, cell) > elbow_room { return none }
-  @trees.find(nearest)
-}
-
-fn Valley.fan_near(self, cell: Cell) -> Int? {
-  @fans.find_where(fan => grid.distance_squared(fan, cell) <= elbow_room)
-}
-
-fn Valley.has_room(self, cell: Cell) -> Bool {
-  not @land[cell].has_hedge and @tree_near(cell) is none and @fan_near(cell) is none
+fn Valley.has_room_for_tree(self, cell: Cell) -> Bool {
+  neighbors = @fans + @trees.map(tree => tree.cell)
+  not @land[cell].has_hedge
+    and neighbors.all(other => grid.distance_squared(other, cell) > elbow_room)
 }
 
 pub fn Valley.plant(edit self, cell: Cell, variety: Variety) {
   claim if fails { identical(self, old self) }
 
   if @land[cell].cover.soil == 0 { fail Refusal.no_soil }
-  if not @has_room(cell) { fail Refusal.no_room }
+  if not @has_room_for_tree(cell) { fail Refusal.no_room }
   if @saplings <= 0 { fail Refusal.no_saplings }
   @trees.push(Tree(cell, variety))
   @saplings -= 1
@@ -155,17 +146,18 @@ fn Valley.is_taken(self, cell: Cell) -> Bool {
   @fans.has(cell) or @trees.any(tree => tree.cell == cell)
 }
 
-// Takes away a fan, or else digs up a tree. One that's still a sapling can be planted again.
+// Takes away the fan or digs up the tree that's in a cell. One that's still a sapling can be
+// planted again.
 pub fn Valley.clear(edit self, cell: Cell) {
   claim if fails { identical(self, old self) }
 
-  if @fan_near(cell) is some(position) {
+  if @fans.find(cell) is some(position) {
     _ = @fans.remove(position)
     @stirring = fans.stirring(@fans)
     return
   }
 
-  position = @tree_near(cell) else fail Refusal.nothing_to_clear
+  position = @trees.find_where(tree => tree.cell == cell) else fail Refusal.nothing_to_clear
   if @trees.remove(position).age == 0 { @saplings += 1 }
 }
 

@@ -95,7 +95,7 @@ test "a fourth fan moves the first, and a fan that's cleared stops stirring" {
   for cell in [1010, 2010, 3010, 4010] { valley.place_fan(cell) }
   expect valley.fans == [2010, 3010, 4010] and valley.stirring[1010] == 0
 
-  valley.clear(3011)
+  valley.clear(3010)
   expect valley.fans == [2010, 4010] and valley.stirring[3010] == 0 and valley.stirring[4010] > 0
   expect valley.place_fan(0) fails Refusal.too_wet
 }
@@ -107,9 +107,17 @@ test "a tree needs soil, room and a sapling" {
   expect valley.plant(998, :pear) fails Refusal.no_room
   expect valley.plant(2000, :pear) fails Refusal.no_saplings
 
-  valley.clear(1004)
+  valley.clear(1003)
   expect not valley.trees.any(tree => tree.cell == 1003) and valley.saplings == 1
   expect valley.clear(2000) fails Refusal.nothing_to_clear
+}
+
+test "clearing a tree leaves the fan that's beside it" {
+  var valley = empty_valley()
+  valley.plant(1000, :pear)
+  valley.place_fan(1001)
+  valley.clear(1000)
+  expect valley.trees.is_empty() and valley.fans == [1001]
 }
 
 test "a harvest earns saplings for the next spring" {

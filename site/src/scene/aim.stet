@@ -39,7 +39,11 @@ pub fn tree_at(valley: Valley, point: Vec2) -> Cell? {
   nearest(valley, valley.trees.map(tree => tree.cell), point, 1.8, 2.0)
 }
 
-fn fan_at(valley: Valley, point: Vec2) -> Cell? { nearest(valley, valley.fans, point, 3.2, 3.4) }
+// A fan is tall and thin, so the trees around it can still be reached.
+fn fan_at(valley: Valley, point: Vec2) -> Cell? {
+  in_line = valley.fans.filter(fan => (foot_of(valley, fan).x - point.x).abs() < 0.9)
+  nearest(valley, in_line, point, 3.2, 3.6)
+}
 
 // The cell that a tool would work on.
 pub fn target(valley: Valley, tool: Tool, point: Vec2) -> Cell? {
@@ -69,4 +73,12 @@ test "the shears go to a hedge from its top, and the spade to a tree from its cr
 
   tree = valley.trees[20].cell
   expect target(valley, :clear, foot_of(valley, tree) - vec2(0.5, 2.5)) == tree
+}
+
+test "the spade tells a fan's mast from the tree beside it" {
+  var valley = Valley(1)
+  tree = valley.trees[20].cell
+  valley.place_fan(tree + 1)
+  expect target(valley, :clear, foot_of(valley, tree) - vec2(0, 2)) == tree
+  expect target(valley, :clear, foot_of(valley, tree + 1) - vec2(0, 5)) == tree + 1
 }
