@@ -384,3 +384,8 @@ test "on a phone, every button is on the screen, and a pinch lays no hedge" {
   tab.finger_up()
   expect tab.has_text(css(".probe"), "Mown grass")
 }
+
+test "random clicks and keys never break the page" {
+  set_time_limit(5m)
+  open_valley().run_random_steps(30)
+}

@@ -9,17 +9,18 @@ pub type Order = choose(Tool) | pause | hurry | new_valley | help
 
 pub var shows_help = false
 
-pub live all: List<Command<Order>> = Tool.all.map(tool => Command {
-  id: Order.choose(tool),
-  label: tool.label,
-  keys: "{Int(tool) + 1}",
-})
-  + [
-    Command { id: Order.pause, label: "Pause", keys: "p" },
-    Command { id: Order.hurry, label: "Hurry", keys: "h" },
-    Command { id: Order.new_valley, label: "New valley", keys: "n" },
-    Command { id: Order.help, label: "Help", keys: "?" },
-  ]
+live controls: List<Command<Order>> = [
+  Command { id: :pause, label: "Pause", keys: "p" },
+  Command { id: :hurry, label: "Hurry", keys: "h" },
+  Command { id: :new_valley, label: "New valley", keys: "n" },
+  Command { id: :help, label: "Help", keys: "?" },
+]
+
+pub live all = Tool.all.map(command_for) + @controls
+
+pub fn command_for(tool: Tool) -> Command<Order> {
+  Command { id: :choose(tool), label: tool.label, keys: "{Int(tool) + 1}" }
+}
 
 pub fn run(order: Order) {
   match order {

@@ -114,12 +114,8 @@ fn use_tool() {
   game.work(@tool, cell) catch refusal { toasts.show(refusal.message, duration: 3s) }
 }
 
-// It takes short steps, so that a quick drag leaves no holes in a hedge. A stroke just passes over
-// any cell where its tool can't work.
+// A stroke just passes over any cell where its tool can't work.
 fn stroke(from: Vec2, to: Vec2) {
-  steps = ((to - from).length() * 4.0).ceil().to_int_clamped(1, 1000)
-  for step in 0..=steps {
-    cell = target(from.mix(to, F32(step) / F32(steps))) else continue
-    game.work(@tool, cell) catch _ {}
-  }
+  last = target(to) else return
+  for cell in grid.line(target(from) else last, last) { game.work(@tool, cell) catch _ {} }
 }

@@ -32,7 +32,7 @@ pub view Toolbar() {
           class="ghost tool-{tool.name}"
           aria-pressed={hand.tool == tool}
           data-tip={tool.label}
-          data-tip-keys="{Int(tool) + 1}"
+          data-tip-keys={commands.command_for(tool).keys}
           on.click={hand.choose(tool)}
         >
           <Icon name={icon_of(tool)}/>

@@ -24,6 +24,21 @@ pub fn distance_squared(a: Cell, b: Cell) -> Int {
   across * across + down * down
 }
 
+// The cells from one to another, each of which touches the last by a side or a corner. Air only
+// passes through sides, so a hedge along them has no leaks.
+pub fn line(from: Cell, to: Cell) -> List<Cell> {
+  (across, down) = (column_of(to) - column_of(from), row_of(to) - row_of(from))
+  steps = max(max(across.abs(), down.abs()), 1)
+  var cells = List<Cell>()
+  for step in 0..=steps {
+    rows_on = (2 * down * step + steps).floor_div(2 * steps)
+    columns_on = (2 * across * step + steps).floor_div(2 * steps)
+    cells.push(from + rows_on * columns + columns_on)
+  }
+
+  cells
+}
+
 // Whether two cells share a side. The end of one row doesn't touch the start of the next.
 pub spec fn share_a_side(a: Cell, b: Cell) -> Bool {
   (column_of(a) - column_of(b)).abs() + (row_of(a) - row_of(b)).abs() == 1
@@ -32,3 +47,9 @@ pub spec fn share_a_side(a: Cell, b: Cell) -> Bool {
 expect cell_at(3, 2) == 211 and column_of(211) == 3 and row_of(211) == 2
 expect cell_at(columns, 0) is none and cell_at(0, -1) is none
 expect distance_squared(0, 4 * columns + 3) == 25
+
+test "a line joins its ends without a break" (from: Cell, to: Cell) {
+  cells = line(from, to)
+  expect cells.first() == from and cells.last() == to
+  for k in 1..cells.size { expect distance_squared(cells[k - 1], cells[k]) <= 2 }
+}
