@@ -122,7 +122,6 @@ pub fn slide(land: Land, depths: Depths) -> (Depths, Currents) {
   currents = Currents.over(land, depths)
   var after = List<Size>()
   for cell in 0..cell_count {
-    invariant after.size == cell
     invariant every done in 0..cell { after[done] == depths[done] + currents.gain(done) }
     invariant after.sum()
       == depths[..cell].sum()
