@@ -46,6 +46,14 @@ test "the night sky is dark blue, with a moon and stars in it and trees against 
   expect count_around(tab, vec2(49.0, 0.0), 1.2, color => color.b < 85) > 10
 }
 
+test "the moon is still in view in a wide window" {
+  set_time_limit(2m)
+  tab = open_valley()
+  tab.resize(800, 390)
+  pass_time(tab, 200ms)
+  expect brightness(tab.color_at(css("canvas"), 300.0, 30.0)) > 190
+}
+
 test "fog gathers in a hollow and behind a hedge, and leaves the hillside clear" {
   set_time_limit(2m)
   tab = open_valley()

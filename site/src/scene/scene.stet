@@ -51,11 +51,12 @@ pub fn Scene.draw(
   frame = g.Frame.new(canvas)
   light = Light(valley.tick, F32(@time))
   pixel_size = camera.size.y / F32(frame.height)
+  lowering = sky.lowering_for(camera.size.x / camera.size.y)
   frame.render_to_screen(black, (edit pass) => {
     pass.camera = camera
     pass.fill(pixel => {
       at = pixel.position_2d()
-      if at.y > 0.0 { black } else { sky.color_at(at, light, pixel_size) }
+      if at.y > 0.0 { black } else { sky.color_at(at, lowering, light, pixel_size) }
     })
 
     @ground.draw(edit pass, @air, light)

@@ -2,11 +2,20 @@
 import shading { Rgb, Vec2, black, exp, noise, rgb, sin, smoothstep, vec2 }
 import ./light { Light }
 import ./paint { billows, speck_near }
+import ./picture
 
 const moon_radius: F32 = 1.7
 
+// A wide window has little room above the ridge, so the sky is lowered by this much to keep the
+// moon in view. `aspect` is the window's width over its height.
+pub fn lowering_for(aspect: F32) -> F32 {
+  top = picture.bottom - picture.right / aspect
+  (top + 22.0).clamp(0.0, 6.5)
+}
+
 // `pixel` is the width of one pixel, in the picture's units.
-pub fn color_at(at: Vec2, light: Light, pixel: F32) -> Rgb {
+pub fn color_at(point: Vec2, lowering: F32, light: Light, pixel: F32) -> Rgb {
+  at = point - vec2(0, lowering)
   lowness = exp(min(at.y + 10.0, 0.0) / 7.5)
   var color = light.palette.zenith.mix(light.palette.horizon, lowness)
   color += stars(at, light, pixel) * (1.0 - lowness) + moon(at, light, pixel) + sun(at, light)
@@ -14,7 +23,8 @@ pub fn color_at(at: Vec2, light: Light, pixel: F32) -> Rgb {
 
   for range in 0..3 {
     nearness = F32(range)
-    skyline = -16.0 + nearness * 1.7 + billows(vec2(at.x * 0.055, nearness * 7.3)) * 6.5
+    // The hills are lowered less than the sky, or the ridge would hide them.
+    skyline = -16.0 - lowering * 0.4 + nearness * 1.7 + billows(vec2(at.x * 0.055, nearness * 7.3)) * 6.5
     hill = light.palette.horizon.mix(light.shade(rgb(0.1, 0.14, 0.24), 0.2), 0.45 + nearness * 0.17)
     mist = smoothstep(0.0, 4.0, at.y - skyline) * 0.3
     color =
