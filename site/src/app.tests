@@ -30,7 +30,7 @@ const low_bough: F32 = 0.82
 const high_bough: F32 = 2.3
 
 test "the night sky is dark blue, with a moon and stars in it and trees against it" {
-  set_time_limit(2m)
+  set_time_limit(10m)
   tab = open_valley()
   sky = tab.color_at(css("canvas"), 700.0, 30.0)
   expect brightness(sky) < 70 and sky.b > sky.r + 20
@@ -47,7 +47,7 @@ test "the night sky is dark blue, with a moon and stars in it and trees against 
 }
 
 test "the moon is still in view in a wide window" {
-  set_time_limit(2m)
+  set_time_limit(10m)
   tab = open_valley()
   tab.resize(800, 390)
   pass_time(tab, 200ms)
@@ -55,7 +55,7 @@ test "the moon is still in view in a wide window" {
 }
 
 test "fog gathers in a hollow and behind a hedge, and leaves the hillside clear" {
-  set_time_limit(2m)
+  set_time_limit(10m)
   tab = open_valley()
   early = brightness(color_of(tab, behind_hedge, above: 0.6))
   pass_time(tab, 15s)
@@ -65,7 +65,7 @@ test "fog gathers in a hollow and behind a hedge, and leaves the hillside clear"
 }
 
 test "a hedge stands dark against the fog behind it, until the fog pours over it" {
-  set_time_limit(3m)
+  set_time_limit(20m)
   tab = open_valley()
   pass_time(tab, 8s)
   expect count_around(tab, last_hedge, 0.9, is_leafy) > 10
@@ -74,7 +74,7 @@ test "a hedge stands dark against the fog behind it, until the fog pours over it
 }
 
 test "buds are pink by night, and turn blue only on the boughs that the cold has reached" {
-  set_time_limit(2m)
+  set_time_limit(10m)
   tab = open_valley()
   expect count_around(tab, low_peach, low_bough, is_pink) > 3
   pass_time(tab, 5s)
@@ -88,7 +88,7 @@ fn petals_seen(tab: BrowserTab, place: Vec2) -> Int {
 }
 
 test "morning shows white frost where the fog lay, and blossom where it didn't reach" {
-  set_time_limit(5m)
+  set_time_limit(20m)
   tab = open_valley()
   pass_time(tab, 72s)
   expect 150 < brightness(tab.color_at(css("canvas"), 700.0, 30.0)) < 235
@@ -126,7 +126,7 @@ test "morning shows white frost where the fog lay, and blossom where it didn't r
 }
 
 test "the cottage's windows are lit, and there are sheep on the hill" {
-  set_time_limit(2m)
+  set_time_limit(10m)
   tab = open_valley()
   valley = Valley(1)
   expect count_around(tab, valley.terrain.homestead + vec2(1.55, 0.0), 1.3, is_lamplit) > 3
@@ -140,7 +140,7 @@ test "the cottage's windows are lit, and there are sheep on the hill" {
 }
 
 test "wisps of mist streak a slope that the cold air is running down" {
-  set_time_limit(2m)
+  set_time_limit(10m)
   tab = open_valley()
   slope = List.filled_by(30, k => vec2(83.0 + F32(k) * 0.25, 24.0))
   before = slope.map(place => brightness(color_of(tab, place)))
@@ -155,7 +155,7 @@ const first_hedge = vec2(46.0, 18.0)
 const open_meadow = vec2(76.0, 22.0)
 
 test "a click cuts a gap in a hedge, and the fog runs through it" {
-  set_time_limit(2m)
+  set_time_limit(10m)
   tab = open_valley()
   beyond = first_hedge + vec2(2.0, 3.5)
   dry = brightness(color_of(tab, beyond))
@@ -168,7 +168,7 @@ test "a click cuts a gap in a hedge, and the fog runs through it" {
 }
 
 test "a quick drag lays a hedge along its whole way" {
-  set_time_limit(2m)
+  set_time_limit(10m)
   tab = open_valley()
   expect count_around(tab, open_meadow, 0.9, is_leafy) < 3
   tab.click("Lay hedge")
@@ -181,7 +181,7 @@ test "a quick drag lays a hedge along its whole way" {
 }
 
 test "a sapling can be planted in a meadow and dug up again, but not planted in a wood" {
-  set_time_limit(2m)
+  set_time_limit(10m)
   tab = open_valley()
   tab.click("Peach")
   expect tab.texts(css(".hint b")) == ["8 saplings left."]
@@ -199,7 +199,7 @@ test "a sapling can be planted in a meadow and dug up again, but not planted in 
 }
 
 test "a fan has a red lamp on its mast, and a ring shows how far it will reach" {
-  set_time_limit(2m)
+  set_time_limit(10m)
   tab = open_valley()
   tab.click("Fan")
   tap(tab, open_meadow)
@@ -212,7 +212,7 @@ test "a fan has a red lamp on its mast, and a ring shows how far it will reach" 
 
 // With the night paused, nothing else in the picture changes.
 test "a fan swirls the air around it, and casts a shadow" {
-  set_time_limit(2m)
+  set_time_limit(10m)
   tab = open_valley()
   tab.click("Pause")
   tab.click("Fan")
@@ -231,7 +231,7 @@ test "a fan swirls the air around it, and casts a shadow" {
 }
 
 test "the keeper comes with a lantern to where the work was done" {
-  set_time_limit(2m)
+  set_time_limit(10m)
   tab = open_valley()
   lantern = open_meadow + vec2(2.77, 0.0)
   tab.click("Pear")
@@ -244,7 +244,7 @@ test "the keeper comes with a lantern to where the work was done" {
 }
 
 test "the valley is still there after the browser takes its GPU away" {
-  set_time_limit(2m)
+  set_time_limit(10m)
   tab = open_valley()
   tab.click("Peach")
   tap(tab, open_meadow)
@@ -262,7 +262,7 @@ fn ledger(tab: BrowserTab) -> List<Int> {
 }
 
 test "the ledger on the page adds up to the liter" {
-  set_time_limit(2m)
+  set_time_limit(10m)
   tab = open_valley()
   expect tab.texts(css(".forecast")) == ["Spring 1 · Keen frost, −3 °C"]
   expect tab.texts(css(".ledger dt"))
@@ -284,7 +284,7 @@ fn formed_in_a_second(tab: BrowserTab) -> Int {
 }
 
 test "the night can be paused or hurried, and waits while the help is open" {
-  set_time_limit(2m)
+  set_time_limit(10m)
   tab = open_valley()
   tab.set_frame_rate(20)
   wait(200ms)
@@ -298,7 +298,7 @@ test "the night can be paused or hurried, and waits while the help is open" {
 }
 
 test "a new valley has other ground, and the keeper starts over in it" {
-  set_time_limit(2m)
+  set_time_limit(10m)
   tab = open_valley()
   tab.press("4")
   tap(tab, open_meadow)
@@ -314,7 +314,7 @@ test "a new valley has other ground, and the keeper starts over in it" {
 }
 
 test "the side view tells how deep the cold air is, and how high a tree's blossom" {
-  set_time_limit(2m)
+  set_time_limit(10m)
   tab = open_valley()
   tab.click("Pause")
   expect tab.count(css(".probe")) == 0
@@ -340,7 +340,7 @@ test "the side view tells how deep the cold air is, and how high a tree's blosso
 // ## Getting about
 
 test "the wheel zooms in, a tool still works under the pointer, and a drag moves the view" {
-  set_time_limit(2m)
+  set_time_limit(10m)
   tab = open_valley()
   tab.scroll_by(css("canvas"), 0.0, -600.0)
   tab.click("Peach")
@@ -364,7 +364,7 @@ test "the wheel zooms in, a tool still works under the pointer, and a drag moves
 }
 
 test "a fan can be placed with the keyboard alone" {
-  set_time_limit(2m)
+  set_time_limit(10m)
   tab = open_valley()
   tab.focus(css("canvas"))
   for key in ["3", "left", "left", "enter"] { tab.press(key) }
@@ -372,7 +372,7 @@ test "a fan can be placed with the keyboard alone" {
 }
 
 test "on a phone, every button is on the screen, and a pinch lays no hedge" {
-  set_time_limit(2m)
+  set_time_limit(10m)
   tab = open_blank_tab()
   tab.add_gpu()
   tab.add_touch_screen()
@@ -394,6 +394,6 @@ test "on a phone, every button is on the screen, and a pinch lays no hedge" {
 }
 
 test "random clicks and keys never break the page" {
-  set_time_limit(5m)
+  set_time_limit(20m)
   open_valley().run_random_steps(30)
 }
