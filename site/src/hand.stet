@@ -117,5 +117,7 @@ fn use_tool() {
 // A stroke just passes over any cell where its tool can't work.
 fn stroke(from: Vec2, to: Vec2) {
   last = target(to) else return
-  for cell in grid.line(target(from) else last, last) { game.work(@tool, cell) catch _ {} }
+  for cell in grid.line(target(from) else last, last) {
+    game.work(@tool, cell) catch _ {}
+  }
 }

@@ -23,8 +23,10 @@ pub fn color_at(point: Vec2, lowering: F32, light: Light, pixel: F32) -> Rgb {
 
   for range in 0..3 {
     nearness = F32(range)
+
     // The hills are lowered less than the sky, or the ridge would hide them.
-    skyline = -16.0 - lowering * 0.4 + nearness * 1.7 + billows(vec2(at.x * 0.055, nearness * 7.3)) * 6.5
+    skyline =
+      -16.0 - lowering * 0.4 + nearness * 1.7 + billows(vec2(at.x * 0.055, nearness * 7.3)) * 6.5
     hill = light.palette.horizon.mix(light.shade(rgb(0.1, 0.14, 0.24), 0.2), 0.45 + nearness * 0.17)
     mist = smoothstep(0.0, 4.0, at.y - skyline) * 0.3
     color =
