@@ -24,6 +24,10 @@ test "air leaves by the mouth, and not over the ridge" {
   expect slide(level_land(0), puddle(50, meter)).1.outflow() == 0
 }
 
+test "a film of air leaves by the mouth as it would run down a fall of 40 cm" {
+  expect slide(level_land(0), puddle(cell_count - 50, 2 * centimeter)).1.outflow() == 280
+}
+
 test "air runs faster down a steeper slope" {
   thin = Stack { floor: meter, depth: 3 * centimeter }
   expect pour(thin, Stack { floor: 93 * centimeter, depth: 0 }) == 100
