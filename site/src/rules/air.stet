@@ -89,7 +89,7 @@ pub fn Air.clear(edit self, cell: Cell) {
     @depths[other] == if other == cell { 0 } else { (old @depths)[other] }
   }
 
-  claim @formed == old @formed and @drained == old @drained
+  claim identical(self, Air { ..old self, depths: @depths, mixed: @mixed })
 
   @mixed += @depths[cell]
   @depths[cell] = 0

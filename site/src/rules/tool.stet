@@ -1,7 +1,7 @@
 // What the keeper can do to a cell.
 import ./grid { Cell }
-import ./tree { Variety }
-import ./valley { Valley }
+import ./tree { Tree, Variety }
+import ./valley { Valley, spares_air, spares_blossom }
 
 pub table Tool | label: Str  | hint: Str {
   cut          | "Cut gap"   | "Fog freezes the blossom. Click a hedge to cut a gap and drain it."
@@ -16,9 +16,23 @@ pub table Tool | label: Str  | hint: Str {
 pub fn Tool.variety(self) -> Variety? { Variety.from_name(@name) }
 
 pub fn Tool.apply(self, edit valley: Valley, cell: Cell) {
-  // No tool makes cold air, or carries any from one cell to another.
-  claim valley.air.formed == old valley.air.formed
-  claim every other: Cell { valley.air.depths[other] <= (old valley.air.depths)[other] }
+  claim if fails { identical(valley, old valley) }
+  claim spares_blossom(old valley.trees, valley.trees)
+
+  // No tool makes cold air or moves any, and only a hedge takes some away, from this one cell.
+  claim spares_air(old valley, valley)
+  claim every other: Cell {
+    valley.air.depths[other] == (old valley.air.depths)[other] or (self == :hedge and other == cell)
+  }
+
+  // A tool that's named for a variety plants that one, and no tree is lost unless it's dug up.
+  claim if succeeds and @variety() is some(variety) {
+    valley.trees == old valley.trees + [Tree(cell, variety)]
+  }
+
+  claim every tree in old valley.trees {
+    valley.trees.has(tree) or (self == :clear and tree.cell == cell)
+  }
 
   match self {
     :cut => valley.cut_gap(cell)

@@ -31,6 +31,11 @@ pub type Tree {
 
 pub fn Tree.new(cell: Cell, variety: Variety, age: Age = 0) -> Tree { Tree { cell, variety, age } }
 
+// Whether it's a sapling that the cold hasn't touched.
+pub spec fn Tree.is_fresh(self) -> Bool {
+  @age == 0 and every bough: Bough { @blossom[bough] == full_blossom }
+}
+
 // Its height, in hundredths of a grown tree's.
 pub fn Tree.stature(self) -> Int { 70 + 15 * @age }
 

@@ -5,7 +5,7 @@ import ./farm
 import ./fans { most_fans }
 import ./flow
 import ./grid { Cell }
-import ./land { Land, hedge_height }
+import ./land { Land, Plot, hedge_height }
 import ./terrain { Terrain }
 import ./tree { Bough, Tree, Variety }
 
@@ -27,6 +27,29 @@ pub type Valley {
   pub readonly tick: Tick = 0,
 }
   claim @fans.size <= most_fans
+
+  // These hold of all the keeper's work, including any kind that's added later.
+  claim every pub method except [step] { spares_blossom(old @trees, @trees) }
+  claim every pub method except [step] { spares_air(old self, self) }
+  claim every pub method except [step] { @tick == old @tick and @year == old @year }
+
+// Each tree is just as it was, unless it's a new sapling in a cell that had no tree.
+pub spec fn spares_blossom(before: [Tree], after: [Tree]) -> Bool {
+  every tree in after {
+    before.has(tree) or (tree.is_fresh() and every other in before { other.cell != tree.cell })
+  }
+}
+
+// A new hedge mixes away the air in its own cell. No other air is touched, and nor is the frost.
+pub spec fn spares_air(before: Valley, after: Valley) -> Bool {
+  after.air.formed == before.air.formed
+    and after.air.drained == before.air.drained
+    and after.air.deepest == before.air.deepest
+    and every cell: Cell {
+      is_new_hedge = after.land[cell].has_hedge and not before.land[cell].has_hedge
+      after.air.depths[cell] == if is_new_hedge { 0 } else { before.air.depths[cell] }
+    }
+}
 
 pub fn Valley.new(seed: Int) -> Valley {
   terrain = Terrain(seed)
@@ -122,6 +145,10 @@ fn Valley.has_room_for_tree(self, cell: Cell) -> Bool {
 
 pub fn Valley.plant(edit self, cell: Cell, variety: Variety) {
   claim if fails { identical(self, old self) }
+  claim identical(self, Valley { ..old self, trees: @trees, saplings: @saplings })
+  claim if succeeds {
+    @trees == old @trees + [Tree(cell, variety)] and @saplings == old @saplings - 1
+  }
 
   if @land[cell].cover.soil == 0 { fail Refusal.no_soil }
   if not @has_room_for_tree(cell) { fail Refusal.no_room }
@@ -134,6 +161,10 @@ pub fn Valley.plant(edit self, cell: Cell, variety: Variety) {
 // to stand between trees.
 pub fn Valley.place_fan(edit self, cell: Cell) {
   claim if fails { identical(self, old self) }
+  claim identical(self, Valley { ..old self, fans: @fans, stirring: @stirring })
+  claim if succeeds {
+    @fans == (old @fans)[if old @fans.size == most_fans { 1 } else { 0 }..] + [cell]
+  }
 
   if @land[cell].cover == :water { fail Refusal.too_wet }
   if @land[cell].has_hedge or @is_taken(cell) { fail Refusal.no_room }
@@ -150,6 +181,13 @@ fn Valley.is_taken(self, cell: Cell) -> Bool {
 // planted again.
 pub fn Valley.clear(edit self, cell: Cell) {
   claim if fails { identical(self, old self) }
+  claim @land == old @land and @air == old @air and @best_baskets == old @best_baskets
+  claim every tree in old @trees { tree.cell == cell or @trees.has(tree) }
+  claim every fan in old @fans { fan == cell or @fans.has(fan) }
+
+  // Only a tree that hasn't grown gives a sapling back.
+  claim @saplings + @trees.count(tree => tree.age == 0)
+    == old @saplings + (old @trees).count(tree => tree.age == 0)
 
   if @fans.find(cell) is some(position) {
     _ = @fans.remove(position)
@@ -163,7 +201,12 @@ pub fn Valley.clear(edit self, cell: Cell) {
 
 // Opens a gap about three cells wide.
 pub fn Valley.cut_gap(edit self, around: Cell) {
-  claim @air == old @air
+  claim if fails { identical(self, old self) }
+  claim identical(self, Valley { ..old self, land: @land })
+  claim every cell, plot in old @land {
+    is_in_reach = grid.distance_squared(cell, around) <= shears_reach
+    @land[cell] == Plot { ..plot, has_hedge: plot.has_hedge and not is_in_reach }
+  }
 
   var has_cut = false
   for cell, edit plot in @land {
@@ -179,8 +222,10 @@ pub fn Valley.cut_gap(edit self, around: Cell) {
 // across.
 pub fn Valley.lay_hedge(edit self, cell: Cell) {
   claim if fails { identical(self, old self) }
-  claim every other: Cell { @air.depths[other] <= (old @air.depths)[other] }
-  claim if succeeds and not (old @land)[cell].has_hedge { @air.depths[cell] == 0 }
+  claim identical(self, Valley { ..old self, land: @land, air: @air })
+  claim every other, plot in old @land {
+    @land[other] == Plot { ..plot, has_hedge: plot.has_hedge or (succeeds and other == cell) }
+  }
 
   if @land[cell].has_hedge { return }
   if @is_taken(cell) { fail Refusal.no_room }
