@@ -84,6 +84,14 @@ pub fn lay_out(terrain: Terrain) -> Land {
 
 // Grown trees, in staggered rows on the mown grass, with some spaces left for the keeper to fill.
 pub fn old_orchards(terrain: Terrain, land: Land) -> List<Tree> {
+  claim every tree in result {
+    land[tree.cell].cover == :sward and not land[tree.cell].has_hedge
+  }
+
+  claim every k, tree in result {
+    every earlier in 0..k { result[earlier].cell < tree.cell }
+  }
+
   var trees = List<Tree>()
   for row in 8..grid.rows - 9 by 3 {
     for column in row / 3 % 2 * 3..grid.columns by 6 {

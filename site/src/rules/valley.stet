@@ -26,7 +26,21 @@ pub type Valley {
   pub readonly year: Int = 1,
   pub readonly tick: Tick = 0,
 }
-  claim @fans.size <= most_fans
+  claim @fans.size <= most_fans and @stirring == fans.stirring(@fans)
+  claim @saplings >= 0
+
+  // Trees stand on soil and fans on dry land, and no cell has more than one hedge, tree or fan.
+  claim every tree in @trees {
+    @land[tree.cell].cover.soil > 0 and not @land[tree.cell].has_hedge
+  }
+  claim every fan in @fans { @land[fan].cover != :water and not @land[fan].has_hedge }
+  claim every tree in @trees { not @fans.has(tree.cell) }
+  claim every k, tree in @trees {
+    every earlier in 0..k { @trees[earlier].cell != tree.cell }
+  }
+  claim every k, fan in @fans {
+    every earlier in 0..k { @fans[earlier] != fan }
+  }
 
   // These hold of all the keeper's work, including any kind that's added later.
   claim every pub method except [step] { spares_blossom(old @trees, @trees) }
@@ -144,6 +158,8 @@ fn Valley.has_room_for_tree(self, cell: Cell) -> Bool {
 }
 
 pub fn Valley.plant(edit self, cell: Cell, variety: Variety) {
+  claim succeeds
+    == (@land[cell].cover.soil > 0 and (old self).has_room_for_tree(cell) and old @saplings > 0)
   claim if fails { identical(self, old self) }
   claim identical(self, Valley { ..old self, trees: @trees, saplings: @saplings })
   claim if succeeds {
@@ -160,6 +176,7 @@ pub fn Valley.plant(edit self, cell: Cell, variety: Variety) {
 // When all the fans are out, the one that has stood longest is moved. A fan's mast is thin enough
 // to stand between trees.
 pub fn Valley.place_fan(edit self, cell: Cell) {
+  claim fails == (@land[cell].cover == :water or @land[cell].has_hedge or (old self).is_taken(cell))
   claim if fails { identical(self, old self) }
   claim identical(self, Valley { ..old self, fans: @fans, stirring: @stirring })
   claim if succeeds {
@@ -180,6 +197,7 @@ fn Valley.is_taken(self, cell: Cell) -> Bool {
 // Takes away the fan or digs up the tree that's in a cell. One that's still a sapling can be
 // planted again.
 pub fn Valley.clear(edit self, cell: Cell) {
+  claim succeeds == (old self).is_taken(cell) and not @is_taken(cell)
   claim if fails { identical(self, old self) }
   claim @land == old @land and @air == old @air and @best_baskets == old @best_baskets
   claim every tree in old @trees { tree.cell == cell or @trees.has(tree) }
@@ -221,6 +239,7 @@ pub fn Valley.cut_gap(edit self, around: Cell) {
 // The work stirs away the air in this cell. Otherwise the hedge would lift it, and so carry it
 // across.
 pub fn Valley.lay_hedge(edit self, cell: Cell) {
+  claim fails == @is_taken(cell)
   claim if fails { identical(self, old self) }
   claim identical(self, Valley { ..old self, land: @land, air: @air })
   claim every other, plot in old @land {

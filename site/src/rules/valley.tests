@@ -1,4 +1,5 @@
 import ./grid { meter }
+import ./land { Cover }
 import ./terrain { cell_under }
 
 fn Valley.run_until(edit self, tick: Tick) {
@@ -110,6 +111,38 @@ test "a tree needs soil, room and a sapling" {
   valley.clear(1003)
   expect not valley.trees.any(tree => tree.cell == 1003) and valley.saplings == 1
   expect valley.clear(2000) fails Refusal.nothing_to_clear
+}
+
+// What a peach sapling bears on a cover, or none if it can't be planted there.
+fn crop_on(cover: Cover) -> Int? {
+  var valley = empty_valley()
+  valley.land[1000].cover = cover
+  valley.plant(1000, :peach) catch :no_soil { return none }
+  valley.harvest().baskets
+}
+
+test crop_on {
+  :meadow => 4
+  :heath  => 4
+  :sward  => 8
+  :plowed => 8
+  :wood   => none
+  :yard   => none
+  :water  => none
+}
+
+test "a tree can't be planted a knight's move from a tree or a fan, but can be just beyond" {
+  var valley = empty_valley()
+  if each(true, false) { valley.plant(1000, :pear) } else { valley.place_fan(1000) }
+  expect valley.plant(1002 + grid.columns, :pear) fails Refusal.no_room
+  expect valley.plant(1002 + 2 * grid.columns, :pear) succeeds
+}
+
+test "a tree that has grown for one year is no longer a sapling to dig up" {
+  var valley = empty_valley()
+  valley.trees = [Tree(1000, :pear, age: 1)]
+  valley.clear(1000)
+  expect valley.trees.is_empty() and valley.saplings == 8
 }
 
 test "clearing a tree leaves the fan that's beside it" {
