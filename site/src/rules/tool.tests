@@ -1,4 +1,7 @@
+import random
 import ./grid { columns }
+import ./land { Cover }
+import ./valley { Refusal }
 
 // These places are in the first valley.
 const open_meadow = 22 * columns + 76
@@ -28,4 +31,103 @@ test "digging up a grown tree gives no sapling, but digging up a sapling does" {
   expect valley.saplings == 7 and valley.trees.size == 65
   Tool.clear.apply(edit valley, low_peach)
   expect valley.saplings == 8 and valley.trees.size == 64
+}
+
+// ## A plain model of the tools
+
+type Kind = hedge | fan | sapling(Variety) | grown(Variety)
+data Thing { cell: Cell, kind: Kind }
+
+// Things are listed in the order that they were put there.
+data Model { things: List<Thing>, saplings: Int }
+
+fn Model.of(valley: Valley) -> Model {
+  var things = List<Thing>()
+  for cell, plot in valley.land {
+    if plot.has_hedge { things.push(Thing { cell, kind: :hedge }) }
+  }
+
+  for cell in valley.fans { things.push(Thing { cell, kind: :fan }) }
+  for tree in valley.trees {
+    kind: Kind = if tree.age == 0 { :sapling(tree.variety) } else { :grown(tree.variety) }
+    things.push(Thing { cell: tree.cell, kind })
+  }
+
+  Model { things, saplings: valley.saplings }
+}
+
+// Whether it's at most `each_way` cells off in each direction, and `in_all` in the two together.
+fn Thing.is_near(self, cell: Cell, each_way: Int, in_all: Int) -> Bool {
+  across = (@cell % columns - cell % columns).abs()
+  down = (@cell / columns - cell / columns).abs()
+  max(across, down) <= each_way and across + down <= in_all
+}
+
+fn Model.plant(edit self, cell: Cell, cover: Cover, variety: Variety) -> Refusal? {
+  if cover is :wood | :yard | :water { return :no_soil }
+  for thing in @things {
+    if thing.cell == cell or (thing.kind != :hedge and thing.is_near(cell, 2, 3)) {
+      return :no_room
+    }
+  }
+
+  if @saplings == 0 { return :no_saplings }
+  @things.push(Thing { cell, kind: :sapling(variety) })
+  @saplings -= 1
+  none
+}
+
+fn Model.apply(edit self, tool: Tool, cell: Cell, cover: Cover) -> Refusal? {
+  here = @things.first_where(thing => thing.cell == cell)?.kind
+  match tool {
+    :cut => {
+      before = @things.size
+      @things.retain(thing => thing.kind != :hedge or not thing.is_near(cell, 1, 2))
+      if @things.size == before { return :no_hedge }
+    }
+    :hedge => {
+      if here is none { @things.push(Thing { cell, kind: :hedge }) }
+      if here is some(kind) and kind != :hedge { return :no_room }
+    }
+    :fan => {
+      if cover == :water { return :too_wet }
+      if here is not none { return :no_room }
+      standing = @things.filter(thing => thing.kind == :fan)
+      if standing.size == 3 { @things.retain(thing => thing != standing[0]) }
+      @things.push(Thing { cell, kind: :fan })
+    }
+    :peach => return @plant(cell, cover, :peach)
+    :apple => return @plant(cell, cover, :apple)
+    :pear => return @plant(cell, cover, :pear)
+    :clear => {
+      if here is none | some(:hedge) { return :nothing_to_clear }
+      if here is some(:sapling(_)) { @saplings += 1 }
+      @things.retain(thing => thing.cell != cell)
+    }
+  }
+
+  none
+}
+
+fn refusal_of(edit valley: Valley, tool: Tool, cell: Cell) -> Refusal? {
+  tool.apply(edit valley, cell) catch refusal { return refusal }
+  none
+}
+
+// The work is kept to a patch that has grown trees, the brook and a hedge, so that they get in its
+// way.
+test "the tools agree with a plain list of things" (seed: Int) {
+  var valley = Valley(1)
+  for k in 0..4 { valley.plant(open_meadow + 3 * k, :pear) }  // Now the saplings can run out.
+
+  var model = Model.of(valley), dice = random.new(seed)
+  for _ in 0..100 {
+    tool = Tool.all[dice.below(Tool.all.size)]
+    cell = (37 + dice.below(10)) * columns + 52 + dice.below(14)
+    expect refusal_of(edit valley, tool, cell) == model.apply(tool, cell, valley.land[cell].cover)
+    expect valley.saplings == model.saplings
+  }
+
+  expect Model.of(valley).things.sorted_by(thing => thing.cell)
+    == model.things.sorted_by(thing => thing.cell)
 }
