@@ -1,5 +1,6 @@
 // The valley's cold air, and the ledger that accounts for it. Other modules can only change the air
 // through these methods, so the ledger balances whatever they do.
+import ./crossing { is_lawful, through_sides }
 import ./flow { Currents, Depths }
 import ./grid { Cell, cell_count }
 import ./land { Land, hedge_height }
@@ -54,6 +55,15 @@ pub fn Air.form(edit self, land: Land, degrees: Degrees) {
 
 pub fn Air.slide(edit self, land: Land) {
   claim @formed == old @formed and @mixed == old @mixed and @drained >= old @drained
+  claim @deepest == old @deepest
+
+  // The currents are the whole story of where the air went.
+  claim is_lawful(land, old @depths, @currents)
+  claim every cell: Cell {
+    @depths[cell] == (old @depths)[cell] + through_sides(@currents, cell)
+  }
+
+  claim @drained == old @drained + @currents.outflow()
 
   // Air only gets onto a hedge, and so across it, from a pool beside it that's above its top.
   claim every cell: Cell {

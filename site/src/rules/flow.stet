@@ -1,4 +1,5 @@
 // How cold air moves from cell to cell, in one step.
+import ./crossing { is_lawful, through_sides }
 import ./grid { Cell, cell_count, centimeter, columns, meter }
 import ./land { Land }
 
@@ -111,6 +112,12 @@ pub fn slide(land: Land, depths: Depths) -> (Depths, Currents) {
   // Every liter is still in the valley, or has left by its mouth.
   claim result.0.sum() + result.1.outflow() == depths.sum()
   claim result.1.outflow() >= 0
+
+  // A cell changes by just what crosses its own sides, so no air can skip a cell, or a hedge.
+  claim is_lawful(land, depths, result.1)
+  claim every cell: Cell {
+    result.0[cell] == depths[cell] + through_sides(result.1, cell)
+  }
 
   // A cell only gains air from a neighbor whose air stands higher than its own.
   claim every cell: Cell {
