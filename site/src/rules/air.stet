@@ -27,6 +27,8 @@ pub type Air {
   claim @mixed >= 0 and @drained >= 0
 
 pub fn Air.new() -> Air {
+  claim result.formed == 0 and every cell: Cell { result.deepest[cell] == 0 }
+
   nothing: Depths = List.filled(cell_count, 0)
   Air { depths: nothing, deepest: nothing, currents: Currents.still() }
 }
@@ -44,7 +46,8 @@ pub fn Air.form(edit self, land: Land, degrees: Degrees) {
     @depths[cell] == (old @depths)[cell] + land[cell].chill() * degrees
   }
 
-  claim @mixed == old @mixed and @drained == old @drained
+  claim @formed == old @formed + land.sum(plot => plot.chill()) * degrees
+  claim identical(self, Air { ..old self, depths: @depths, formed: @formed })
 
   for cell in 0..cell_count {
     made = land[cell].chill() * degrees
@@ -84,7 +87,8 @@ pub fn Air.mix(edit self, fans: Stirring, everywhere: Share) {
     @depths[cell] == (old @depths)[cell] * (whole_share - max(fans[cell], everywhere)) / whole_share
   }
 
-  claim @formed == old @formed and @drained == old @drained
+  claim @mixed >= old @mixed
+  claim identical(self, Air { ..old self, depths: @depths, mixed: @mixed })
 
   for cell in 0..cell_count {
     kept = @depths[cell] * (whole_share - max(fans[cell], everywhere)) / whole_share

@@ -63,9 +63,16 @@ pub fn Tree.chill(edit self, depth: Size) {
     }
   }
 
-  claim identical(self, Tree { ..old self, blossom: @blossom })
+  claim @is_chilled_from(old self, depth)
 
   @blossom = [@after(0, depth), @after(1, depth), @after(2, depth)]
+}
+
+// Only the blossom has changed. None has come back, and `depth` alone settled how much was lost.
+pub spec fn Tree.is_chilled_from(self, before: Tree, depth: Size) -> Bool {
+  identical(self, Tree { ..before, blossom: @blossom }) and every bough: Bough {
+    before.blossom[bough] >= @blossom[bough] and @blossom[bough] == before.after(bough, depth)
+  }
 }
 
 fn Tree.after(self, bough: Bough, depth: Size) -> Blossom {
@@ -89,5 +96,9 @@ pub fn Tree.baskets(self) -> Int {
 
 // The tree a year later, with new buds. It has grown only if some of its blossom lived.
 pub fn Tree.next_spring(self) -> Tree {
+  claim result.cell == @cell and result.variety == @variety
+  claim result.age == @age + (if @blossom[2] > 0 and @age < grown_age { 1 } else { 0 })
+  claim every bough: Bough { result.blossom[bough] == full_blossom }
+
   Tree(@cell, @variety, age: if @has_survived() { min(@age + 1, grown_age) } else { @age })
 }

@@ -1,6 +1,7 @@
 // The whole world: the land, its air and its trees, night after night.
-import ./air { Air, Stirring }
+import ./air { Air, Stirring, whole_share }
 import ./calendar { Phase, Tick, Weather, day_length }
+import ./crossing { is_lawful, through_sides }
 import ./farm
 import ./fans { most_fans }
 import ./flow
@@ -28,6 +29,9 @@ pub type Valley {
 }
   claim @fans.size <= most_fans and @stirring == fans.stirring(@fans)
   claim @saplings >= 0
+
+  // The frost's record is never less than the air that's there.
+  claim every cell: Cell { @air.deepest[cell] >= @air.depths[cell] }
 
   // Trees stand on soil and fans on dry land, and no cell has more than one hedge, tree or fan.
   claim every tree in @trees {
@@ -66,6 +70,8 @@ pub spec fn spares_air(before: Valley, after: Valley) -> Bool {
 }
 
 pub fn Valley.new(seed: Int) -> Valley {
+  claim result.air.formed == 0 and every cell: Cell { result.air.deepest[cell] == 0 }
+
   terrain = Terrain(seed)
   land = farm.lay_out(terrain)
   trees = farm.old_orchards(terrain, land)
@@ -77,10 +83,51 @@ pub fn Valley.weather(self) -> Weather { calendar.weather_in(@year) }
 pub fn Valley.phase(self) -> Phase { calendar.phase_at(@tick) }
 
 pub fn Valley.step(edit self) {
-  claim @land == old @land
+  spec was = old self
+  spec is_new_spring = was.tick == day_length - 1
+  claim @land == was.land and @fans == was.fans and @trees.size == was.trees.size
 
-  // The frost's record is never less than the air that's there.
-  claim every cell: Cell { @air.deepest[cell] >= @air.depths[cell] }
+  // A new spring opens a new ledger and a new record of frost with whatever air is left.
+  claim if is_new_spring {
+    @tick == 0
+      and @year == was.year + 1
+      and @air.depths == was.air.depths
+      and @air.deepest == @air.depths
+      and @air.mixed == 0
+      and @air.drained == 0
+      and @saplings == was.saplings + was.harvest().saplings()
+      and every k, tree in @trees { tree == was.trees[k].next_spring() }
+  }
+
+  // In any other step, only the air, the trees and the time change.
+  claim if not is_new_spring {
+    identical(self, Valley { ..was, air: @air, trees: @trees, tick: was.tick + 1 })
+  }
+
+  // The air in each cell is what lay there, what crossed its sides and what its cover made, less
+  // the share that mixed away.
+  claim if not is_new_spring { is_lawful(@land, was.air.depths, @air.currents) }
+  claim if not is_new_spring {
+    every cell: Cell {
+      gathered = was.air.depths[cell] + through_sides(@air.currents, cell) + @made_in(cell)
+      share = max(@stirring[cell], @weather().mixing_at(@tick))
+      @air.depths[cell] == gathered * (whole_share - share) / whole_share
+    }
+  }
+
+  // The ledger carries on from the step before. It always balances, so that settles `mixed` too.
+  claim if not is_new_spring {
+    @air.formed == was.air.formed + @land.sum(plot => plot.chill()) * @weather().degrees_at(@tick)
+      and @air.drained == was.air.drained + @air.currents.outflow()
+      and @air.mixed >= was.air.mixed
+  }
+
+  // The frost shows the most that has lain in a cell tonight, no more and no less.
+  claim if not is_new_spring {
+    every cell: Cell {
+      @air.deepest[cell] == max(was.air.deepest[cell], @air.depths[cell])
+    }
+  }
 
   // The air that reaches the top of a hedge has come from a pool that stood higher than that.
   claim every cell: Cell {
@@ -91,7 +138,6 @@ pub fn Valley.step(edit self) {
 
   // A living bough loses blossom just when the cold air at its own tree is deeper than it is high.
   // The step that begins a new spring harms none.
-  claim @trees.size == old @trees.size
   claim every k, tree in @trees {
     every bough: Bough {
       before = (old @trees)[k].blossom[bough]
@@ -100,14 +146,25 @@ pub fn Valley.step(edit self) {
     }
   }
 
+  // Nothing else happens to a tree until spring, so lost blossom stays lost.
+  claim if not is_new_spring {
+    every k, tree in @trees { tree.is_chilled_from(was.trees[k], @air.depths[tree.cell]) }
+  }
+
   if @tick == day_length - 1 { return @begin_next_spring() }
 
   @tick += 1
+  weather = @weather()
   @air.slide(@land)
-  @air.form(@land, @weather().degrees_at(@tick))
-  @air.mix(@stirring, @weather().mixing_at(@tick))
+  @air.form(@land, weather.degrees_at(@tick))
+  @air.mix(@stirring, weather.mixing_at(@tick))
   @air.record_frost()
   for edit tree in @trees { tree.chill(@air.depths[tree.cell]) }
+}
+
+// The liters that a cell's cover made in the latest step.
+spec fn Valley.made_in(self, cell: Cell) -> Int {
+  @land[cell].chill() * @weather().degrees_at(@tick)
 }
 
 fn Valley.begin_next_spring(edit self) {
