@@ -5,7 +5,7 @@ import ./grid { Cell, cell_count, centimeter, columns }
 import ./land { Land, hedge_height }
 
 // How high the air in a cell stands. In a hedge's cell, it lies on top of the hedge.
-spec fn surface(land: Land, depths: Depths, cell: Cell) -> Int {
+pub spec fn surface(land: Land, depths: Depths, cell: Cell) -> Int {
   land[cell].ground + (if land[cell].has_hedge { hedge_height } else { 0 }) + depths[cell]
 }
 

@@ -7,6 +7,7 @@ import ./fans { most_fans }
 import ./flow
 import ./grid { Cell }
 import ./land { Land, Plot, hedge_height }
+import ./shelter { Region, intrusion, is_sheltered }
 import ./terrain { Terrain }
 import ./tree { Bough, Tree, Variety }
 
@@ -134,6 +135,15 @@ pub fn Valley.step(edit self) {
     if @land[cell].has_hedge and @air.depths[cell] > (old @air.depths)[cell] {
       flow.is_overtopped(@land, old @air.depths, cell, @land[cell].ground + hedge_height)
     }
+  }
+
+  // Whatever way a hedge runs, nothing gets behind it while the air outside is below its top.
+  claim every region: Region {
+    if not is_new_spring and is_sheltered(@land, was.air.depths, region) {
+      intrusion(@land, was.air.depths, @air.depths, @weather().degrees_at(@tick), region) <= 0
+    }
+  } by {
+    shelter.keeps_cold_out(@land, was.air.depths, @air, @weather().degrees_at(@tick), region)
   }
 
   // A living bough loses blossom just when the cold air at its own tree is deeper than it is high.
