@@ -40,3 +40,14 @@ test "a hedge holds back air that's level with its top, and passes only what's a
   expect slide(land, puddle(middle, 200 * centimeter)).0[middle + 1] == 0
   expect slide(land, puddle(middle, 230 * centimeter)).0[middle + 1] == 3000
 }
+
+// Some valleys have a bank as steep as this. The ninth is the first.
+test "air from a bank that's higher than a hedge is already above it, and needs no pool" {
+  var land = level_land(0)
+  land[middle + 1].has_hedge = true
+  land[middle].ground = 230 * centimeter
+  expect slide(land, puddle(middle, 3 * centimeter)).0[middle + 1] == 330
+
+  land[middle].ground = 197 * centimeter
+  expect slide(land, puddle(middle, 3 * centimeter)).0[middle + 1] == 0
+}
