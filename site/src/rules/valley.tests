@@ -37,6 +37,19 @@ test "the sun clears all the fog, and the next spring starts afresh" {
   expect valley.air.deepest.all(depth => depth == 0)
 }
 
+test "in each weather, a night makes just its own cold, and the sun clears even a dammed valley" {
+  set_time_limit(2m)
+
+  // Each weather's degrees of frost are added up over all the steps of its night.
+  (year, degree_steps) = each((1, 22_320), (2, 14_700), (3, 37_560), (4, 29_940))
+  var valley = empty_valley()
+  valley.year = year
+  for cell in grid.cell_count - grid.columns..grid.cell_count { valley.lay_hedge(cell) }
+  valley.run_until(day_length - 1)
+  meadows = 55 * 104 - 1
+  expect valley.air.formed == meadows * 7 * degree_steps and valley.air.pooled() == 0
+}
+
 test "the harvest counts the blossom that's left, and rich soil doubles a crop" {
   var valley = Valley(1)
   (valley.land[0].cover, valley.land[1].cover) = (:sward, :meadow)
