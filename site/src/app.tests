@@ -198,6 +198,20 @@ test "a sapling can be planted in a meadow and dug up again, but not planted in 
   expect count_around(tab, open_meadow, 1.1, is_pink) == 0
 }
 
+test "each tree's button plants that tree" {
+  set_time_limit(10m)
+  tab = open_valley()
+  tab.click("Pause")
+  saplings = [("Peach", "0.3 to 1.0"), ("Apple", "0.6 to 1.3"), ("Pear", "0.8 to 1.5")]
+  for k, (label, heights) in saplings {
+    place = open_meadow + vec2(F32(3 * k), 0.0)
+    tab.click(label)
+    tap(tab, place)
+    point_at(tab, place, above: 1.8)
+    expect tab.texts(css(".probe p"))[1] == "{label} blossom at {heights} m, 100% alive"
+  }
+}
+
 test "a fan has a red lamp on its mast, and a ring shows how far it will reach" {
   set_time_limit(10m)
   tab = open_valley()
@@ -261,6 +275,14 @@ fn ledger(tab: BrowserTab) -> List<Int> {
     .map(text => text.replace(",", "").replace(" L", "").to_int() else panic("not a number"))
 }
 
+// The ledger tells how far a valley of our own has to run to match the page's.
+fn valley_on(tab: BrowserTab) -> Valley {
+  var valley = Valley(1)
+  formed = ledger(tab)[0]
+  while valley.air.formed < formed { valley.step() }
+  valley
+}
+
 test "the ledger on the page adds up to the liter" {
   set_time_limit(10m)
   tab = open_valley()
@@ -275,6 +297,25 @@ test "the ledger on the page adds up to the liter" {
     expect pooled > drained > mixed > 0
     pass_time(tab, 500ms)
   }
+}
+
+test "while paused, a fan leaves the ledger alone, and a hedge mixes away just its own cell's air" {
+  set_time_limit(10m)
+  tab = open_valley()
+  tab.click("Pause")
+  [formed, pooled, mixed, drained] = ledger(tab) else panic("there are four entries")
+  blossom = tab.texts(css(".blossom"))
+  liters = valley_on(tab).air.depths[43 * 104 + 33]
+
+  tab.click("Fan")
+  tap(tab, open_meadow)
+  expect tab.texts(css(".hint b")) == ["2 spare."]
+  expect ledger(tab) == [formed, pooled, mixed, drained]
+
+  tab.click("Lay hedge")
+  tap(tab, hollow)
+  expect liters > 0 and ledger(tab) == [formed, pooled - liters, mixed + liters, drained]
+  expect tab.texts(css(".blossom")) == blossom
 }
 
 fn formed_in_a_second(tab: BrowserTab) -> Int {
@@ -319,11 +360,7 @@ test "the side view tells how deep the cold air is, and how high a tree's blosso
   tab.click("Pause")
   expect tab.count(css(".probe")) == 0
 
-  // The ledger tells how far a valley of our own has to run to match the page's.
-  var valley = Valley(1)
-  formed = ledger(tab)[0]
-  while valley.air.formed < formed { valley.step() }
-  depth = F64(valley.air.depths[11 * 104 + 75]) / 100_000.0
+  depth = F64(valley_on(tab).air.depths[11 * 104 + 75]) / 100_000.0
 
   point_at(tab, vec2(75.0, 11.0), above: 1.8)
   expect tab.texts(css(".probe p")) == [
