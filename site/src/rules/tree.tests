@@ -55,6 +55,12 @@ test "a pear stands clear of a pool that harms a peach" {
   expect Tree(0, :peach, age: 2).baskets() == 12
 }
 
+test "a crop is rounded to the nearest basket, and half a basket counts" {
+  pear = Tree(0, :pear, age: grown_age)
+  expect chilled(pear, 9 * meter, 400).baskets() == 2  // Just half of its blossom is left.
+  expect chilled(pear, 9 * meter, 401).baskets() == 1
+}
+
 test "a tree grows after a spring in which it bloomed, and buds again either way" {
   sapling = Tree(0, :pear)
   frozen = chilled(sapling, 5 * meter, 1000)

@@ -174,6 +174,21 @@ test "a harvest earns saplings for the next spring" {
   expect baskets > 80 and valley.saplings == 8 + baskets / 80 and valley.best_baskets == baskets
 }
 
+test "it takes 80 whole baskets to earn a sapling" {
+  harvests =
+    [79, 80, 159, 160].map(baskets => Harvest { trees: 9, survivors: 9, percent: 90, baskets })
+  expect harvests.map(harvest => harvest.saplings()) == [0, 1, 1, 2]
+}
+
+test "each spring has the weather that was forecast for it" {
+  var valley = empty_valley()
+  for year in 2..=14 {
+    valley.tick = day_length - 1
+    valley.step()
+    expect valley.weather() == calendar.weather_in(year)
+  }
+}
+
 test "a poor harvest leaves the record of the best one as it was" {
   var valley = empty_valley()
   (valley.best_baskets, valley.tick) = (500, day_length - 1)
