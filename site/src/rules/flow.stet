@@ -129,6 +129,7 @@ pub fn slide(land: Land, depths: Depths) -> (Depths, Currents) {
   currents = Currents.over(land, depths)
   var after = List<Size>()
   for cell in 0..cell_count {
+    // Each cell's new depth comes from the old depths alone, so the order doesn't matter.
     invariant every done in 0..cell { after[done] == depths[done] + currents.gain(done) }
     invariant after.sum()
       == depths[..cell].sum()

@@ -54,7 +54,6 @@ pub proof fn keeps_cold_out(
   claim intrusion(land, before, air.depths, degrees, region) <= 0
 
   gain_is_owed(land, before, air.currents, region, cell_count)
-  prove gained(air.currents, region, cell_count) <= 0
 }
 
 // What the currents add to the region's cells, counting those before `end`.
@@ -102,14 +101,6 @@ proof fn nothing_enters(
     region[cell],
     currents.southward[cell],
   )
-
-  prove if cell % columns > 0 {
-    grid.share_a_side(cell, cell - 1) and grid.share_a_side(cell - 1, cell)
-  }
-
-  prove if cell >= columns {
-    grid.share_a_side(cell, cell - columns) and grid.share_a_side(cell - columns, cell)
-  }
 }
 
 spec fn is_not_inward(is_first_inside: Bool, is_second_inside: Bool, liters: Int) -> Bool {
