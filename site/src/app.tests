@@ -374,6 +374,21 @@ test "the side view tells how deep the cold air is, and how high a tree's blosso
   expect tab.count(css(".probe .hedge")) == 1
 }
 
+test "the side view shows a hedge that runs down the valley for longer than the view is wide" {
+  set_time_limit(10m)
+  tab = open_valley()
+  tab.click("Pause")
+  tab.click("Lay hedge")
+  point_at(tab, vec2(92.0, 14.0))
+  tab.pointer_down()
+  point_at(tab, vec2(92.0, 44.0))
+  tab.pointer_up()
+
+  point_at(tab, vec2(92.0, 29.0))
+  expect tab.texts(css(".probe p")) == ["A hedge, with 0.00 m of cold air on top"]
+  expect tab.count(css(".probe .hedge")) == 21
+}
+
 // ## Getting about
 
 test "the wheel zooms in, a tool still works under the pointer, and a drag moves the view" {
