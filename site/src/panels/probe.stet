@@ -8,6 +8,9 @@ import ../rules/tree { Tree, bough_count, full_blossom }
 import ../scene/picture { meters }
 import ./section { Section }
 
+// A panic would blank the view.
+must only panic explicitly
+
 // These are in the units of the drawing, which is 240 wide and 96 high.
 const origin = vec2(120, 68)
 const scale = vec2(12, -19)

@@ -5,6 +5,8 @@ import ../rules/grid { Cell }
 import ../rules/valley { Valley }
 import ../scene/picture { meters }
 
+must only panic explicitly
+
 pub const rows_each_way = 10
 
 // `hedges` has the foot of each one.
@@ -44,3 +46,22 @@ test "a section shows a level pool behind a hedge, and dry ground beyond it" {
 }
 
 test "a section stops at the ridge" { expect Section.through(Valley(1), 3).ground.size == 11 }
+
+test "a section has fog just where there's air, however far it runs along a hedge" {
+  var valley = Valley(1)
+  for _ in 0..1000 { valley.step() }
+
+  // The hedge grows down a column that has a hollow in it.
+  column = List.filled_by(grid.rows, row => row * grid.columns + 33)
+  for end in column[each(0, 30)..] {
+    valley.lay_hedge(end) catch :no_room {}
+    for center in column {
+      section = Section.through(valley, center)
+      expect section.fog.map(point => point.x) == section.ground.map(point => point.x)
+      for k, foot in section.ground {
+        cell = center + foot.x.to_int_clamped() * grid.columns
+        expect (section.fog[k].y > foot.y) == (valley.air.depths[cell] > 0)
+      }
+    }
+  }
+}
