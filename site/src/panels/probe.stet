@@ -6,7 +6,7 @@ import ../rules/grid { Cell }
 import ../rules/land { hedge_height }
 import ../rules/tree { Tree, bough_count, full_blossom }
 import ../scene/picture { meters }
-import ./section { Section }
+import ./section { Line, Section }
 
 // A panic would blank the view.
 must only panic explicitly
@@ -18,7 +18,7 @@ const scale = vec2(12, -19)
 fn drawn(point: Vec2) -> Vec2 { origin + point * scale }
 
 // The shape below a line.
-fn outline(line: [Vec2]) -> Text {
+fn outline(line: Line) -> Text {
   corners = line.map(drawn).map(at => "{at.x.to_fixed(1)},{at.y.to_fixed(1)}").join(" ")
   "{corners} {drawn(line[line.size - 1]).x},200 {drawn(line[0]).x},200"
 }
