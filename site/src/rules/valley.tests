@@ -26,6 +26,15 @@ test "the frost is deepest in the hollows, and the ridge has hardly any" {
   expect valley.air.deepest[..grid.columns].all(depth => depth < meter / 20)
 }
 
+test "a hedge at the foot of the ninth valley's steepest bank turns a film of air aside" {
+  var valley = Valley(9)
+  (bank, foot) = (grid.columns + 92, 2 * grid.columns + 92)
+  valley.lay_hedge(foot)
+  valley.run_until(2000)
+  expect 0 < valley.air.deepest[bank] < meter / 20
+  expect valley.air.deepest[foot] == 0
+}
+
 test "the sun clears all the fog, and the next spring starts afresh" {
   var valley = Valley(1)
   valley.run_until(day_length - 1)
