@@ -2,7 +2,7 @@
 import ./air { Air, Degrees }
 import ./crossing { is_lawful, through_sides }
 import ./flow { Currents, Depths }
-import ./grid { Cell, cell_count, columns }
+import ./grid { Cell, cell_count, centimeter, columns }
 import ./land { Land, hedge_height }
 
 // Any set of cells, of any shape. It's true for those that are inside.
@@ -18,6 +18,14 @@ pub spec fn is_sheltered(land: Land, depths: Depths, region: Region) -> Bool {
           and (depths[outer] == 0 or crossing.surface(land, depths, outer) <= top)
       }
     }
+  }
+}
+
+// Whether a cell beside this one has over half a meter of air, or is a hedge with air on its top.
+pub spec fn is_beside_pool(land: Land, depths: Depths, cell: Cell) -> Bool {
+  any other: Cell {
+    grid.share_a_side(cell, other)
+      and depths[other] > (if land[other].has_hedge { 0 } else { 50 * centimeter })
   }
 }
 
