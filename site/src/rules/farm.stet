@@ -1,7 +1,7 @@
 // Lays out fields, hedges and orchards on a terrain, as the keeper first finds them.
 import shading { Vec2, vec2 }
 import ./grid { Cell, cell_count, meter }
-import ./land { Cover, Land, Plot }
+import ./land { Cover, Land, Plot, graded, is_graded }
 import ./terrain { Terrain, place_of }
 import ./tree { Tree, Variety }
 
@@ -72,7 +72,9 @@ fn has_hedge_at(terrain: Terrain, at: Vec2) -> Bool {
 }
 
 pub fn lay_out(terrain: Terrain) -> Land {
-  List.filled_by(cell_count, cell => {
+  claim is_graded(result)
+
+  rough = List.filled_by(cell_count, cell => {
     at = place_of(cell)
     Plot {
       ground: (terrain.height_at(at) * F32(meter)).to_int_clamped(0, 100 * meter),
@@ -80,6 +82,8 @@ pub fn lay_out(terrain: Terrain) -> Land {
       has_hedge: has_hedge_at(terrain, at),
     }
   })
+
+  graded(rough)
 }
 
 // Grown trees, in staggered rows on the mown grass, with some spaces left for the keeper to fill.

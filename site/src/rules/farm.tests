@@ -1,3 +1,5 @@
+import ./terrain { cell_under }
+
 test "a seed always gives the same land, and another seed gives other land" {
   expect lay_out(Terrain(4)) == lay_out(Terrain(4)) and lay_out(Terrain(4)) != lay_out(Terrain(5))
 }
@@ -50,5 +52,20 @@ test "a hollow's rim stands over a meter above its floor, all the way round" {
       rim = hollow.center + outward / hollow.reach(hollow.center + outward)
       expect terrain.height_at(rim) > terrain.height_at(hollow.center) + 1.0
     }
+  }
+}
+
+test "easing the banks makes no hollow shallower" {
+  terrain = Terrain(each(1..=20))
+  land = lay_out(terrain)
+  for hollow in terrain.hollows {
+    middle = cell_under(hollow.center) else panic("a hollow is inside the valley")
+    rim = List
+      .filled_by(cell_count, cell => cell)
+      .filter(cell => 1.0 <= hollow.reach(place_of(cell)) < 1.15)
+    lip = rim.min_by(cell => land[cell].ground) else panic("a hollow has a rim")
+    rough_lip = rim.map(cell => terrain.height_at(place_of(cell))).min() else panic("it has a rim")
+    depth = F32(land[lip].ground - land[middle].ground) / F32(meter)
+    expect depth > rough_lip - terrain.height_at(place_of(middle)) - 0.001
   }
 }

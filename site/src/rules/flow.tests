@@ -41,7 +41,7 @@ test "a hedge holds back air that's level with its top, and passes only what's a
   expect slide(land, puddle(middle, 230 * centimeter)).0[middle + 1] == 3000
 }
 
-// Some valleys have a bank as steep as this. The ninth is the first.
+// This is why no valley has a bank as steep as this.
 test "air from a bank that's higher than a hedge is already above it, and needs no pool" {
   var land = level_land(0)
   land[middle + 1].has_hedge = true

@@ -1,5 +1,5 @@
 // The ground, what covers it, and the hedges that stand on it.
-import ./grid { Cell, cell_count, centimeter, meter }
+import ./grid { Cell, cell_count, centimeter, columns, meter }
 
 // `chill` is the liters of cold air that a cell makes in one step, for each degree of frost. Long
 // grass keeps the soil's warmth in and so cools fastest, while water hardly cools at all.
@@ -31,3 +31,38 @@ pub fn Plot.chill(self) -> Size {
 }
 
 pub type Land = List<Plot> where it.size == cell_count
+
+// A bank that stood as high as a hedge would send a mere film of air over it.
+const steepest_step = 150 * centimeter
+
+// Whether no cell is more than that above or below its neighbor to the west or the north.
+pub spec fn is_graded(land: [Plot]) -> Bool {
+  every cell, plot in land {
+    (cell % columns == 0 or (plot.ground - land[cell - 1].ground).abs() <= steepest_step)
+      and (cell < columns or (plot.ground - land[cell - columns].ground).abs() <= steepest_step)
+  }
+}
+
+// The same land, with any steeper bank eased.
+pub fn graded(rough: Land) -> Land {
+  claim is_graded(result)
+  claim if is_graded(rough) { result == rough }
+
+  var land = List<Plot>()
+  for cell, plot in rough {
+    invariant is_graded(land)
+    invariant if is_graded(rough) { land == rough[..cell] }
+
+    // These two are each a step from the cell to the northwest, so one height suits both.
+    var ground = plot.ground
+    if cell % columns > 0 { ground = within_a_step(ground, land[cell - 1].ground) }
+    if cell >= columns { ground = within_a_step(ground, land[cell - columns].ground) }
+    land.push(Plot { ..plot, ground })
+  }
+
+  land
+}
+
+fn within_a_step(ground: Height, neighbor: Height) -> Height {
+  ground.clamp(neighbor - steepest_step, neighbor + steepest_step)
+}

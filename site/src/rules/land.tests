@@ -16,3 +16,15 @@ test "on any ground, a hedge is 2 m high and makes no cold air" (ground: Height)
   expect bare.floor() == ground and bare.chill() == cover.chill
   expect hedged.floor() == ground + 200_000 and hedged.chill() == 0
 }
+
+test "grading eases a cliff into steps of 1.5 m, and leaves what's on it" {
+  cliff: Land = List.filled_by(cell_count, cell => Plot {
+    ground: if cell % columns < 10 { 4 * meter } else { 0 },
+    cover: if cell == 10 { :heath } else { :meadow },
+    has_hedge: cell == 11,
+  })
+
+  land = graded(cliff)
+  expect land[9..14].map(plot => plot.ground / centimeter) == [400, 250, 100, 0, 0]
+  expect land[10].cover == :heath and land[11].has_hedge
+}

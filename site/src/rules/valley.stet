@@ -6,7 +6,7 @@ import ./farm
 import ./fans { most_fans }
 import ./flow
 import ./grid { Cell }
-import ./land { Land, Plot, hedge_height }
+import ./land { Land, Plot, hedge_height, is_graded }
 import ./shelter { Region, intrusion, is_sheltered }
 import ./terrain { Terrain }
 import ./tree { Bough, Tree, Variety }
@@ -30,6 +30,7 @@ pub type Valley {
 }
   claim @fans.size <= most_fans and @stirring == fans.stirring(@fans)
   claim @saplings >= 0
+  claim is_graded(@land)
 
   // The frost's record is never less than the air that's there.
   claim every cell: Cell { @air.deepest[cell] >= @air.depths[cell] }

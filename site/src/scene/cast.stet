@@ -4,6 +4,7 @@ import ../rules/grid { Cell, cell_count, column_of, columns, row_of }
 import ../rules/terrain { cell_under, place_of }
 import ../rules/tree { Tree }
 import ../rules/valley { Valley }
+import ./aim
 import ./figures/fan
 import ./figures/figure { Figure, Shape }
 import ./figures/fruit_tree { FruitTree }
@@ -89,7 +90,7 @@ fn walking(valley: Valley, walker: Walker, shape: Shape, scale: F32, number: Int
   Figure {
     shape,
     row: walker.place.y,
-    foot: picture.project(walker.place, valley.terrain.height_at(walker.place)),
+    foot: aim.foot_at(valley, walker.place),
     scale,
     seed: random(number),
     fog: meters(valley.air.depths[cell_of(walker.place)]),

@@ -4,9 +4,10 @@ import graphics as g
 import shading as s {
   Rgb, Rgba, Vec2, Vec3, noise, rgb, rgba, saturate, sin, smoothstep, vec2, vec3,
 }
+import ../rules/farm
 import ../rules/grid { columns, rows }
 import ../rules/land { Cover, Land }
-import ../rules/terrain { Terrain, brook_half_width, pond_reach, spring_row }
+import ../rules/terrain { Terrain, brook_half_width, cell_under, place_of, pond_reach, spring_row }
 import ./air_map { AirMap }
 import ./light { Light }
 import ./paint { billows, speck_near }
@@ -27,7 +28,7 @@ pub type Ground { pub readonly sheet: g.Mesh<Knot>, heights: g.Grid<F32>, covers
 pub fn Ground.new(terrain: Terrain, land: Land) -> Ground {
   knots = List.filled_by(
     columns * sheet_rows,
-    k => knot_at(terrain, vec2(F32(k % columns), F32(k / columns))),
+    k => knot_at(terrain, land, vec2(F32(k % columns), F32(k / columns))),
   )
   var heights = g.Grid.filled(columns, rows, F32(0))
   heights.cells = gpu.Buffer.of(land.map(plot => picture.meters(plot.ground)))
@@ -42,16 +43,21 @@ pub fn Ground.new(terrain: Terrain, land: Land) -> Ground {
   }
 }
 
-// This is for shaders. On the CPU, ask the terrain.
+// This is for shaders. On the CPU, use `aim.foot_at`.
 pub fn Ground.height_at(self, place: Vec2) -> F32 { @heights.sample(picture.uv_of(place), s.mix) }
 
-fn knot_at(terrain: Terrain, place: Vec2) -> Knot {
+// The land's steepest banks have been eased, so its heights are used as far as it goes.
+fn knot_at(terrain: Terrain, land: Land, place: Vec2) -> Knot {
   height = terrain.height_at(place)
   east = terrain.height_at(place + vec2(0.5, 0.0)) - height
   south = terrain.height_at(place + vec2(0.0, 0.5)) - height
   Knot {
     place,
-    height,
+    height: if cell_under(place) is some(cell) {
+      picture.meters(land[cell].ground)
+    } else {
+      height
+    },
     normal: vec3(-east, -south, shaded_cell_width / 2.0).normalize_or_zero(),
     from_brook: terrain.from_brook(place),
     from_pond: terrain.from_pond(place),
@@ -153,4 +159,12 @@ fn water_color(place: Vec2, light: Light) -> Rgb {
     * noise(vec2(place.x * 2.3 + 9.0, place.y * 5.0 + light.time * 0.4))
   light.palette.zenith.mix(light.palette.horizon, 0.15) * rgb(0.45, 0.65, 0.8)
     + light.palette.beam * (0.04 + smoothstep(0.25, 0.9, ripples) * 0.5)
+}
+
+test "the ground is drawn at the heights that the air runs over" {
+  terrain = Terrain(each(1, 9, 12))
+  land = farm.lay_out(terrain)
+  for cell, plot in land {
+    expect knot_at(terrain, land, place_of(cell)).height == picture.meters(plot.ground)
+  }
 }
