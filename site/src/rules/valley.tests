@@ -183,6 +183,28 @@ test "a harvest earns saplings for the next spring" {
   expect baskets > 80 and valley.saplings == 8 + baskets / 80 and valley.best_baskets == baskets
 }
 
+test "a sapling that's planted after the frost adds nothing to that morning's harvest" {
+  var valley = Valley(1)
+  valley.tick = each(calendar.first_light, calendar.sunrise, day_length - 1)
+  before = valley.harvest()
+  valley.plant(22 * grid.columns + 76, :peach)
+  expect valley.harvest() == before
+
+  // It hasn't bloomed, so it hasn't grown either.
+  valley.tick = day_length - 1
+  valley.step()
+  expect valley.trees.last() == Tree(22 * grid.columns + 76, :peach)
+}
+
+test "a frozen sapling can't be dug up and planted again in full blossom" {
+  var valley = empty_valley()
+  valley.saplings = 1
+  valley.plant(1000, :peach)
+  for _ in 0..each(1, 1000) { valley.trees[0].chill(9 * meter) }
+  valley.clear(1000)
+  expect valley.plant(1000, :peach) fails Refusal.no_saplings
+}
+
 test "it takes 80 whole baskets to earn a sapling" {
   harvests =
     [79, 80, 159, 160].map(baskets => Harvest { trees: 9, survivors: 9, percent: 90, baskets })
