@@ -1,6 +1,6 @@
 // The whole world: the land, its air and its trees, night after night.
 import ./air { Air, Stirring, whole_share }
-import ./calendar { Phase, Tick, Weather, day_length }
+import ./calendar { Phase, Tick, Weather, day_length, first_light }
 import ./crossing { is_lawful, through_sides }
 import ./farm
 import ./fans { most_fans }
@@ -52,6 +52,17 @@ pub type Valley {
   claim every pub method except [step] { spares_blossom(old @trees, @trees) }
   claim every pub method except [step] { spares_air(old self, self) }
   claim every pub method except [step] { @tick == old @tick and @year == old @year }
+
+  // No work undoes the frost: it can't make a sapling good again, or add blossom after the night.
+  claim every pub method except [step] { @good_saplings() == old @good_saplings() }
+  claim every pub method except [step] {
+    if @tick >= first_light {
+      every tree in @trees { (old @trees).has(tree) or tree.living_blossom() == 0 }
+    }
+  }
+
+// The saplings that the cold hasn't touched, whether they're in the ground or not.
+spec fn Valley.good_saplings(self) -> Int { @saplings + @trees.count(tree => tree.is_fresh()) }
 
 // Each tree is just as it was, unless it's a new sapling in a cell that had no tree.
 pub spec fn spares_blossom(before: [Tree], after: [Tree]) -> Bool {
