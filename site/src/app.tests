@@ -116,7 +116,16 @@ test "morning shows white frost where the fog lay, and blossom where it didn't r
     "Next spring: light frost, −2 °C.",
   ]
 
+  // A sapling that's planted now has no blossom until next spring.
+  report = tab.texts(css(".almanac p, .report h2"))
+  tab.click("Peach")
+  tap(tab, open_meadow)
+  point_at(tab, open_meadow, above: 1.8)
+  expect tab.texts(css(".probe p"))[1] == "Peach sapling, which will bud next spring"
+  expect tab.texts(css(".almanac p, .report h2")) == report
+
   pass_time(tab, 12s)
+  expect tab.texts(css(".probe p"))[1] == "Peach blossom at 0.3 to 1.0 m, 100% alive"
   expect tab.texts(css(".forecast")) == ["Spring 2 · Light frost, −2 °C"]
   expect tab.count(css(".report")) == 0 and brightness(color_of(tab, hollow)) < 130
 

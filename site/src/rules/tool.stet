@@ -1,6 +1,6 @@
 // What the keeper can do to a cell.
 import ./grid { Cell }
-import ./tree { Tree, Variety }
+import ./tree { Variety }
 import ./valley { Valley, spares_air, spares_blossom }
 
 pub table Tool | label: Str  | hint: Str {
@@ -10,7 +10,7 @@ pub table Tool | label: Str  | hint: Str {
   peach        | "Peach"     | "Peaches bear the most, and blossom lowest."
   apple        | "Apple"     | "Apples bear half as much as peaches, and blossom higher."
   pear         | "Pear"      | "Pears bear the least, and hold their blossom highest."
-  clear        | "Remove"    | "Click a fan to take it away, or a fruit tree to dig it up."
+  clear        | "Remove"    | "Click a fan or a fruit tree. Only an unharmed sapling can be replanted."
 }
 
 pub fn Tool.variety(self) -> Variety? { Variety.from_name(@name) }
@@ -27,7 +27,7 @@ pub fn Tool.apply(self, edit valley: Valley, cell: Cell) {
 
   // A tool that's named for a variety plants that one, and no tree is lost unless it's dug up.
   claim if succeeds and @variety() is some(variety) {
-    valley.trees == old valley.trees + [Tree(cell, variety)]
+    valley.trees == old valley.trees + [valley.sapling(cell, variety)]
   }
 
   claim every tree in old valley.trees {

@@ -20,20 +20,30 @@ pub type Blossom = Int where 0 <= it <= full_blossom
 pub const grown_age = 2
 pub type Age = Int where 0 <= it <= grown_age
 
-// No bough fares worse than the one below it.
+// A dormant tree was planted too late for this spring, and has no blossom until the next.
 pub type Tree {
   pub readonly cell: Cell,
   pub readonly variety: Variety,
   pub readonly age: Age,
   pub readonly blossom: [Blossom; bough_count] = [full_blossom; bough_count],
+  pub readonly is_dormant: Bool = false,
 }
+  // No bough fares worse than the one below it.
   claim @blossom[0] <= @blossom[1] <= @blossom[2]
+  claim if @is_dormant { @age == 0 and @blossom[2] == 0 }
 
 pub fn Tree.new(cell: Cell, variety: Variety, age: Age = 0) -> Tree { Tree { cell, variety, age } }
 
+pub fn Tree.dormant(cell: Cell, variety: Variety) -> Tree {
+  Tree { cell, variety, age: 0, blossom: [0; bough_count], is_dormant: true }
+}
+
 // Whether it's a sapling that the cold hasn't touched.
-pub spec fn Tree.is_fresh(self) -> Bool {
-  @age == 0 and every bough: Bough { @blossom[bough] == full_blossom }
+pub fn Tree.is_fresh(self) -> Bool {
+  claim result
+    == (@age == 0 and (@is_dormant or every bough: Bough { @blossom[bough] == full_blossom }))
+
+  @is_dormant or (@age == 0 and @blossom[0] == full_blossom)
 }
 
 // Its height, in hundredths of a grown tree's.
@@ -96,7 +106,7 @@ pub fn Tree.baskets(self) -> Int {
 
 // The tree a year later, with new buds. It has grown only if some of its blossom lived.
 pub fn Tree.next_spring(self) -> Tree {
-  claim result.cell == @cell and result.variety == @variety
+  claim result.cell == @cell and result.variety == @variety and not result.is_dormant
   claim result.age == @age + (if @blossom[2] > 0 and @age < grown_age { 1 } else { 0 })
   claim every bough: Bough { result.blossom[bough] == full_blossom }
 

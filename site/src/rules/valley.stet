@@ -207,15 +207,17 @@ fn Valley.begin_next_spring(edit self) {
 
 // ## The harvest
 
-// How the orchards stand. `percent` is the share of all the blossom that's still alive.
+// How the trees that budded this spring stand. `percent` is the share of their blossom that's
+// still alive.
 pub data Harvest { trees: Int, survivors: Int, percent: Int, baskets: Int }
 
 pub fn Harvest.saplings(self) -> Int { @baskets / baskets_per_sapling }
 
 pub fn Valley.harvest(self) -> Harvest {
-  budded = @trees.size * tree.bough_count * tree.full_blossom
+  trees = @trees.count(tree => not tree.is_dormant)
+  budded = trees * tree.bough_count * tree.full_blossom
   Harvest {
-    trees: @trees.size,
+    trees,
     survivors: @trees.count(tree => tree.has_survived()),
     percent: @trees.sum(tree => tree.living_blossom()) * 100 / max(budded, 1),
     baskets: @trees.sum(tree => tree.baskets() * @land[tree.cell].cover.soil),
@@ -243,19 +245,27 @@ fn Valley.has_room_for_tree(self, cell: Cell) -> Bool {
     and neighbors.all(other => grid.distance_squared(other, cell) > elbow_room)
 }
 
+// One that's planted once the night is over hasn't come through it, so it waits for next spring.
+pub fn Valley.sapling(self, cell: Cell, variety: Variety) -> Tree {
+  claim result.cell == cell and result.variety == variety and result.is_fresh()
+  claim result.is_dormant == (@tick >= first_light)
+
+  if @tick < first_light { Tree(cell, variety) } else { Tree.dormant(cell, variety) }
+}
+
 pub fn Valley.plant(edit self, cell: Cell, variety: Variety) {
   claim succeeds
     == (@land[cell].cover.soil > 0 and (old self).has_room_for_tree(cell) and old @saplings > 0)
   claim if fails { identical(self, old self) }
   claim identical(self, Valley { ..old self, trees: @trees, saplings: @saplings })
   claim if succeeds {
-    @trees == old @trees + [Tree(cell, variety)] and @saplings == old @saplings - 1
+    @trees == old @trees + [@sapling(cell, variety)] and @saplings == old @saplings - 1
   }
 
   if @land[cell].cover.soil == 0 { fail Refusal.no_soil }
   if not @has_room_for_tree(cell) { fail Refusal.no_room }
   if @saplings <= 0 { fail Refusal.no_saplings }
-  @trees.push(Tree(cell, variety))
+  @trees.push(@sapling(cell, variety))
   @saplings -= 1
 }
 
@@ -280,18 +290,14 @@ fn Valley.is_taken(self, cell: Cell) -> Bool {
   @fans.has(cell) or @trees.any(tree => tree.cell == cell)
 }
 
-// Takes away the fan or digs up the tree that's in a cell. One that's still a sapling can be
-// planted again.
+// Takes away the fan or digs up the tree that's in a cell. A sapling can be planted again, unless
+// the cold has touched it.
 pub fn Valley.clear(edit self, cell: Cell) {
   claim succeeds == (old self).is_taken(cell) and not @is_taken(cell)
   claim if fails { identical(self, old self) }
   claim @land == old @land and @air == old @air and @best_baskets == old @best_baskets
   claim every tree in old @trees { tree.cell == cell or @trees.has(tree) }
   claim every fan in old @fans { fan == cell or @fans.has(fan) }
-
-  // Only a tree that hasn't grown gives a sapling back.
-  claim @saplings + @trees.count(tree => tree.age == 0)
-    == old @saplings + (old @trees).count(tree => tree.age == 0)
 
   if @fans.find(cell) is some(position) {
     _ = @fans.remove(position)
@@ -300,7 +306,7 @@ pub fn Valley.clear(edit self, cell: Cell) {
   }
 
   position = @trees.find_where(tree => tree.cell == cell) else fail Refusal.nothing_to_clear
-  if @trees.remove(position).age == 0 { @saplings += 1 }
+  if @trees.remove(position).is_fresh() { @saplings += 1 }
 }
 
 // Opens a gap about three cells wide.

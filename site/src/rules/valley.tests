@@ -196,6 +196,15 @@ test "a sapling that's planted after the frost adds nothing to that morning's ha
   expect valley.trees.last() == Tree(22 * grid.columns + 76, :peach)
 }
 
+test "a sapling that's planted in the morning can be dug up again" {
+  var valley = empty_valley()
+  valley.tick = calendar.sunrise
+  valley.plant(1000, :peach)
+  valley.step()
+  valley.clear(1000)
+  expect valley.saplings == 8
+}
+
 test "a frozen sapling can't be dug up and planted again in full blossom" {
   var valley = empty_valley()
   valley.saplings = 1

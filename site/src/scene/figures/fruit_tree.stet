@@ -13,11 +13,13 @@ pub table petal_color(variety: Variety) -> Rgb {
 
 const bark = rgb(0.085, 0.05, 0.04)
 const withered = rgb(0.16, 0.085, 0.04)
+const leaf_bud = rgb(0.2, 0.5, 0.06)
 const ice = rgb(0.2, 0.85, 1.7)
 const clusters_per_bough = 9
 
-// Lengths are in meters, and `alive` has each bough's share of living blossom.
-pub data FruitTree { lowest: F32, spacing: F32, spread: F32, alive: Vec3, petals: Rgb }
+// Lengths are in meters, and `alive` has each bough's share of living blossom. `bare` is the color
+// of a cluster that has none.
+pub data FruitTree { lowest: F32, spacing: F32, spread: F32, alive: Vec3, petals: Rgb, bare: Rgb }
 
 pub fn FruitTree.of(tree: Tree) -> FruitTree {
   FruitTree {
@@ -26,6 +28,7 @@ pub fn FruitTree.of(tree: Tree) -> FruitTree {
     spread: F32(tree.stature()) / 100.0,
     alive: vec3(shown(tree.blossom[0]), shown(tree.blossom[1]), shown(tree.blossom[2])),
     petals: petal_color(tree.variety),
+    bare: if tree.is_dormant { leaf_bud } else { withered },
   }
 }
 
@@ -62,7 +65,7 @@ pub fn FruitTree.paint(self, edit brush: Brush, seed: F32, fog: F32) {
     }
 
     bough.paint_branches(edit brush)
-    bough.paint_blossom(edit brush, @petals.mix(ice, shiver), @spread)
+    bough.paint_blossom(edit brush, @petals.mix(ice, shiver), @bare, @spread)
   }
 }
 
@@ -80,7 +83,7 @@ fn Bough.paint_branches(self, edit brush: Brush) {
   }
 }
 
-fn Bough.paint_blossom(self, edit brush: Brush, color: Rgb, spread: F32) {
+fn Bough.paint_blossom(self, edit brush: Brush, color: Rgb, bare: Rgb, spread: F32) {
   bloom = brush.light.bloom
   florets = noise(brush.at * 11.0 + @seed * 80.0) * 0.6 + noise(brush.at * 23.0) * 0.4 - 0.5
   for cluster in 0..clusters_per_bough {
@@ -92,7 +95,7 @@ fn Bough.paint_blossom(self, edit brush: Brush, color: Rgb, spread: F32) {
     brush.ball(
       center,
       max(radius * brush.light.buds, 0.001),
-      withered.mix(color, life),
+      bare.mix(color, life),
       florets * mix(1.2, 0.7, bloom),
     )
   }
