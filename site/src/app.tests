@@ -189,6 +189,20 @@ test "a quick drag lays a hedge along its whole way" {
   expect count_around(tab, open_meadow, 0.9, is_leafy) > 10
 }
 
+test "choosing Remove by its key in the middle of a drag digs up no tree" {
+  set_time_limit(10m)
+  tab = open_valley()
+  tab.click("Pause")
+  tab.click("Lay hedge")
+  point_at(tab, high_peach + vec2(12.0, 0.0))
+  tab.pointer_down()
+  tab.press("7")
+  point_at(tab, high_peach)
+  tab.pointer_up()
+  point_at(tab, high_peach, above: 1.8)
+  expect tab.has_text(css(".probe"), "Peach blossom")
+}
+
 test "a sapling can be planted in a meadow and dug up again, but not planted in a wood" {
   set_time_limit(10m)
   tab = open_valley()
