@@ -1,5 +1,6 @@
 import shading { Vec2, direction, vec2 }
 import test_tabs { BrowserTab, css, open_blank_tab, open_tab, wait }
+import ./rules/tool { Tool }
 import ./rules/valley { Valley }
 import ./scene/walker
 import ./viewer {
@@ -201,6 +202,26 @@ test "choosing Remove by its key in the middle of a drag digs up no tree" {
   tab.pointer_up()
   point_at(tab, high_peach, above: 1.8)
   expect tab.has_text(css(".probe"), "Peach blossom")
+}
+
+test "a drag keeps the tool that it began with, whichever is chosen meanwhile" {
+  set_time_limit(10m)
+  tab = open_valley()
+  tab.click("Pause")
+  for k, tool in Tool.all {
+    start = vec2(84.0, 18.0 + F32(2 * k))
+    tab.click("Lay hedge")
+    point_at(tab, start)
+    tab.pointer_down()
+    tab.press("{k + 1}")
+    point_at(tab, start + vec2(8.0, 0.0))
+    tab.pointer_up()
+    expect tab.attribute(tool.label, "aria-pressed") == "true"
+
+    tab.click("Lay hedge")
+    point_at(tab, start + vec2(8.0, 0.0))
+    expect tab.texts(css(".probe p")) == ["A hedge, with 0.00 m of cold air on top"]
+  }
 }
 
 test "a sapling can be planted in a meadow and dug up again, but not planted in a wood" {
