@@ -16,8 +16,8 @@ pub var viewport = Viewport(1.0, 1.0)
 // Where the pointer is, in the picture.
 var point: Vec2? = none
 
-// A drag either works with the tool or moves the view, and which is settled when it begins.
-var is_stroking = false
+// The tool that a drag works with, or none if it moves the view. That's settled when it begins.
+var stroke_tool: Tool? = none
 var pointers = gestures.Pointers.new()
 
 pub fn choose(chosen: Tool) { @tool = chosen }
@@ -46,7 +46,8 @@ pub fn press(event: PointerEvent) {
   @pointers.press(event)
   at = @viewport.point_under(event.x, event.y)
   @point = at
-  @is_stroking = event.button == 0 and @pointers.count() == 1 and can_start_stroke(at)
+  is_stroke = event.button == 0 and @pointers.count() == 1 and can_start_stroke(at)
+  @stroke_tool = if is_stroke { @tool } else { none }
 }
 
 fn can_start_stroke(at: Vec2) -> Bool {
@@ -60,8 +61,8 @@ pub fn move(event: PointerEvent) {
 
   // While a press may still be a tap, the point stays where a stroke would start.
   motion = @pointers.move(event) else return
-  if @is_stroking and @point is some(from) {
-    stroke(from, at)
+  if @stroke_tool is some(held) and @point is some(from) {
+    stroke(held, from, at)
     @point = at
   } else {
     @viewport.follow(motion)
@@ -115,9 +116,9 @@ fn use_tool() {
 }
 
 // A stroke just passes over any cell where its tool can't work.
-fn stroke(from: Vec2, to: Vec2) {
-  last = target(to) else return
-  for cell in grid.line(target(from) else last, last) {
-    game.work(@tool, cell) catch _ {}
+fn stroke(held: Tool, from: Vec2, to: Vec2) {
+  last = aim.target(game.valley, held, to) else return
+  for cell in grid.line(aim.target(game.valley, held, from) else last, last) {
+    game.work(held, cell) catch _ {}
   }
 }
