@@ -190,6 +190,21 @@ test "a quick drag lays a hedge along its whole way" {
   expect count_around(tab, open_meadow, 0.9, is_leafy) > 10
 }
 
+test "a quick drag that ends in the sky lays a hedge all the way up to the ridge" {
+  set_time_limit(10m)
+  tab = open_valley()
+  tab.click("Pause")
+  tab.click("Lay hedge")
+  point_at(tab, vec2(90.0, 22.0))
+  tab.pointer_down()
+  point_at(tab, vec2(90.0, 0.0), above: 3.0)
+  tab.pointer_up()
+  for row in [22, 11, 0] {
+    point_at(tab, vec2(90.0, F32(row)))
+    expect tab.has_text(css(".probe"), "A hedge")
+  }
+}
+
 test "choosing Remove by its key in the middle of a drag digs up no tree" {
   set_time_limit(10m)
   tab = open_valley()
