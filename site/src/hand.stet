@@ -117,8 +117,7 @@ fn use_tool() {
 
 // A stroke just passes over any cell where its tool can't work.
 fn stroke(held: Tool, from: Vec2, to: Vec2) {
-  last = aim.target(game.valley, held, to) else return
-  for cell in grid.line(aim.target(game.valley, held, from) else last, last) {
+  for cell in aim.swept(game.valley, held, from, to) {
     game.work(held, cell) catch _ {}
   }
 }

@@ -1,5 +1,5 @@
 // Finds the cell that a point in the picture stands for.
-import shading { Vec2, vec2 }
+import shading { Vec2, random, vec2 }
 import ../rules/grid { Cell, cell_count, rows }
 import ../rules/terrain { cell_under, place_of }
 import ../rules/tool { Tool }
@@ -67,6 +67,12 @@ pub fn target(valley: Valley, tool: Tool, point: Vec2) -> Cell? {
   thing else ground_at(valley, point)
 }
 
+// The cells that a tool passes over as it's dragged from one point to another.
+pub fn swept(valley: Valley, tool: Tool, from: Vec2, to: Vec2) -> List<Cell> {
+  last = target(valley, tool, to) else return []
+  grid.line(target(valley, tool, from) else last, last)
+}
+
 test "each cell is found where it's drawn" {
   valley = Valley(each(1..=10))
   for cell in 0..cell_count { expect ground_at(valley, foot_of(valley, cell)) == cell }
@@ -101,4 +107,28 @@ test "the spade tells a fan's mast from the tree beside it" {
   valley.place_fan(tree + 1)
   expect target(valley, :clear, foot_of(valley, tree) - vec2(0, 2)) == tree
   expect target(valley, :clear, foot_of(valley, tree + 1) - vec2(0, 5)) == tree + 1
+}
+
+// The points reach well into the sky, and past both sides.
+test "a drag sweeps an unbroken line, from its start or the valley's edge to its end or the edge" {
+  valley = Valley(each(1, 12))
+  for k in 0..2000 {
+    from = vec2(random(4 * k), random(4 * k + 1)) * vec2(160, 60) - vec2(28, 25)
+    to = vec2(random(4 * k + 2), random(4 * k + 3)) * vec2(160, 60) - vec2(28, 25)
+    cells = swept(valley, :hedge, from, to)
+    if [0.0, 0.5, 1.0].any(share => ground_at(valley, from.mix(to, F32(share))) is not none) {
+      expect not cells.is_empty()
+    }
+
+    if cells.is_empty() { continue }
+    for n in 1..cells.size { expect grid.distance_squared(cells[n - 1], cells[n]) <= 2 }
+    for (point, cell) in [(from, cells[0]), (to, cells[cells.size - 1])] {
+      is_at_edge = cell < grid.columns or grid.column_of(cell) is 0 | 103
+      expect if ground_at(valley, point) is some(under) { cell == under } else { is_at_edge }
+    }
+  }
+}
+
+test "a drag across the sky sweeps nothing" {
+  expect swept(Valley(1), :hedge, vec2(-5, -20), vec2(110, -15)).is_empty()
 }
