@@ -25,6 +25,11 @@ pub fn foot_at(valley: Valley, place: Vec2) -> Vec2 {
 pub fn ground_at(valley: Valley, point: Vec2) -> Cell? {
   column = grid.column_of(try cell_under(vec2(point.x, 0)))
   if point.y < foot_of(valley, column).y - 0.5 { return none }
+  nearest_ground(valley, point)
+}
+
+fn nearest_ground(valley: Valley, point: Vec2) -> Cell? {
+  column = point.x.round().to_int_clamped(0, grid.columns - 1)
   List
     .filled_by(rows, row => row * grid.columns + column)
     .min_by(cell => (foot_of(valley, cell).y - point.y).abs())
@@ -69,8 +74,16 @@ pub fn target(valley: Valley, tool: Tool, point: Vec2) -> Cell? {
 
 // The cells that a tool passes over as it's dragged from one point to another.
 pub fn swept(valley: Valley, tool: Tool, from: Vec2, to: Vec2) -> List<Cell> {
-  last = target(valley, tool, to) else return []
-  grid.line(target(valley, tool, from) else last, last)
+  last = target(valley, tool, to) else way_in(valley, to, from) else return []
+  grid.line(target(valley, tool, from) else way_in(valley, from, to) else last, last)
+}
+
+// The cell at the valley's edge where a line from outside comes in, if it does.
+fn way_in(valley: Valley, outside: Vec2, toward: Vec2) -> Cell? {
+  steps = ((toward - outside).length() * 2.0).to_int_clamped(1, 10_000)
+  points = List.filled_by(steps + 1, step => outside.mix(toward, F32(step) / F32(steps)))
+  last_outside = try points[1..].find_where(point => ground_at(valley, point) is not none)
+  nearest_ground(valley, points[last_outside])
 }
 
 test "each cell is found where it's drawn" {
