@@ -55,7 +55,10 @@ pub view Probe(cell: Cell) {
 }
 
 fn describe(tree: Tree) -> Text {
-  if tree.is_dormant { return "{tree.variety.label} sapling, which will bud next spring" }
+  if tree.is_dormant {
+    return "{tree.variety.label} sapling, which will bud next spring"
+  }
+
   (lowest, highest) = (meters(tree.height_of(0)), meters(tree.height_of(bough_count - 1)))
   percent = tree.living_blossom() * 100 / (bough_count * full_blossom)
   "{tree.variety.label} blossom at {lowest.to_fixed(1)} to {highest.to_fixed(1)} m, {percent}% alive"
