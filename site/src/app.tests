@@ -482,6 +482,47 @@ test "a fan can be placed with the keyboard alone" {
   expect tab.texts(css(".hint b")) == ["2 spare."]
 }
 
+fn press_times(tab: BrowserTab, key: Str, times: Int) {
+  for _ in 0..times { tab.press(key) }
+}
+
+test "in a narrow window, the arrow keys can still reach the wood at the valley's side" {
+  set_time_limit(10m)
+  tab = open_valley()
+  tab.resize(390, 600)
+  pass_time(tab, 200ms)
+  tab.focus(css("canvas"))
+  press_times(tab, "right", 50)
+  expect tab.has_text(css(".probe"), "Woodland")
+}
+
+test "a hedge that's laid with the keyboard has no gap where the ground rises" {
+  set_time_limit(10m)
+  tab = open_valley()
+  tab.focus(css("canvas"))
+  tab.press("2")
+  press_times(tab, "right", 40)
+  for _ in 0..23 {
+    tab.press("down")
+    tab.press("enter")
+  }
+
+  press_times(tab, "up", 11)
+  expect tab.count(css(".probe .hedge")) == 21
+}
+
+test "the keys zoom in and out" {
+  set_time_limit(10m)
+  tab = open_valley()
+  tab.focus(css("canvas"))
+  press_times(tab, "+", 3)
+  pass_time(tab, 200ms)
+  expect brightness(tab.color_at(css("canvas"), 300.0, 43.0)) < 150  // The moon was there.
+  tab.press("0")
+  pass_time(tab, 200ms)
+  expect brightness(tab.color_at(css("canvas"), 300.0, 43.0)) > 190
+}
+
 test "on a phone, every button is on the screen, and a pinch lays no hedge" {
   set_time_limit(10m)
   tab = open_blank_tab()
