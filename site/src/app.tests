@@ -511,6 +511,33 @@ test "a hedge that's laid with the keyboard has no gap where the ground rises" {
   expect tab.count(css(".probe .hedge")) == 21
 }
 
+// A new hedge mixes away its own cell's air, so the ledger tells just which cell the tool is on.
+test "each arrow moves the tool by one cell, as far as the valley's four edges" {
+  set_time_limit(10m)
+  tab = open_valley()
+  tab.click("Pause")
+  tab.resize(390, 600)
+  pass_time(tab, 200ms)
+  valley = valley_on(tab)
+  tab.press("2")
+  tab.focus(css("canvas"))
+  press_times(tab, "up", 30)
+  for (key, times, column, row) in [
+    ("right", 55, 103, 0),
+    ("down", 9, 103, 9),
+    ("left", 70, 33, 9),
+    ("down", 34, 33, 43),
+    ("left", 35, 0, 43),
+    ("down", 14, 0, 55),
+  ] {
+    press_times(tab, key, times)
+    mixed = ledger(tab)[2]
+    tab.press("enter")
+    liters = valley.air.depths[row * 104 + column]
+    expect liters > 0 and ledger(tab)[2] == mixed + liters
+  }
+}
+
 test "the keys zoom in and out" {
   set_time_limit(10m)
   tab = open_valley()
