@@ -65,7 +65,7 @@ view Page() {
     <canvas
       role="application"
       tabindex="0"
-      aria-label="An orchard valley by moonlight, where cold air pools behind the hedges as fog. The arrow keys move your tool, and Enter uses it."
+      aria-label="An orchard valley by moonlight, where cold air pools behind the hedges as fog. The arrow keys move your tool, Enter uses it, and plus and minus zoom."
       on.mount={@screen = element}
       on.pointerdown={hand.press(event)}
       on.pointermove={hand.move(event)}

@@ -492,6 +492,7 @@ test "in a narrow window, the arrow keys can still reach the wood at the valley'
   tab.resize(390, 600)
   pass_time(tab, 200ms)
   tab.focus(css("canvas"))
+  press_times(tab, "down", 12)
   press_times(tab, "right", 50)
   expect tab.has_text(css(".probe"), "Woodland")
 }

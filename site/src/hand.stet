@@ -16,6 +16,9 @@ pub var viewport = Viewport(1.0, 1.0)
 // Where the pointer is, in the picture.
 var point: Vec2? = none
 
+// The cell that the arrow keys have chosen. It counts until the pointer is used again.
+var cursor: Cell? = none
+
 // The tool that a drag works with, or none if it moves the view. That's settled when it begins.
 var stroke_tool: Tool? = none
 var pointers = gestures.Pointers.new()
@@ -26,16 +29,15 @@ pub fn fit_view(width: F64, height: F64) {
   if width != @viewport.width or height != @viewport.height { @viewport = Viewport(width, height) }
 }
 
-fn target(at: Vec2) -> Cell? { aim.target(game.valley, @tool, at) }
+fn target() -> Cell? { @cursor else aim.target(game.valley, @tool, try @point) }
 
 // The cell that the side view shows: a tree's, if the pointer is on one.
 pub fn inspected() -> Cell? {
-  at = try @point
-  aim.tree_at(game.valley, at) else target(at)
+  @cursor else aim.tree_at(game.valley, try @point) else target()
 }
 
 pub fn marker() -> Marker? {
-  cell = try target(try @point)
+  cell = try target()
   radius: F32 = if @tool == :fan { F32(fans.reach) } else { 1.5 }
   Marker { center: aim.foot_of(game.valley, cell), radius }
 }
@@ -44,20 +46,19 @@ pub fn marker() -> Marker? {
 
 pub fn press(event: PointerEvent) {
   @pointers.press(event)
-  at = @viewport.point_under(event.x, event.y)
-  @point = at
-  is_stroke = event.button == 0 and @pointers.count() == 1 and can_start_stroke(at)
+  (@point, @cursor) = (@viewport.point_under(event.x, event.y), none)
+  is_stroke = event.button == 0 and @pointers.count() == 1 and can_start_stroke()
   @stroke_tool = if is_stroke { @tool } else { none }
 }
 
-fn can_start_stroke(at: Vec2) -> Bool {
-  cell = target(at) else return false
+fn can_start_stroke() -> Bool {
+  cell = target() else return false
   @tool == :hedge or (@tool == :cut and game.valley.land[cell].has_hedge)
 }
 
 pub fn move(event: PointerEvent) {
   at = @viewport.point_under(event.x, event.y)
-  if @pointers.count() == 0 { @point = at }
+  if @pointers.count() == 0 { (@point, @cursor) = (at, none) }
 
   // While a press may still be a tap, the point stays where a stroke would start.
   motion = @pointers.move(event) else return
@@ -87,31 +88,31 @@ pub fn turn_wheel(event: PointerEvent) {
 
 // ## The keyboard
 
-// The arrows move the tool about, and Enter or Space uses it.
+// The arrows move the tool about, Enter or Space uses it, and +, - and 0 zoom.
 pub fn press_key(event: KeyEvent) {
   match event.key {
-    "ArrowLeft" => nudge(vec2(-1, 0))
-    "ArrowRight" => nudge(vec2(1, 0))
-    "ArrowUp" => nudge(vec2(0, -0.7))
-    "ArrowDown" => nudge(vec2(0, 0.7))
+    "ArrowLeft" => nudge(-1, 0)
+    "ArrowRight" => nudge(1, 0)
+    "ArrowUp" => nudge(0, -1)
+    "ArrowDown" => nudge(0, 1)
     "Enter" | " " => use_tool()
-    else => return
+    else => @viewport.follow(gestures.key(event, @viewport.width, @viewport.height) else return)
   }
 
+  if @cursor is some(cell) { @viewport.bring_into_view(aim.foot_of(game.valley, cell)) }
   event.prevent_default()
 }
 
-fn nudge(step: Vec2) {
+fn nudge(across: Int, down: Int) {
   shown = @viewport.camera()
-  from = @point else shown.top_left + shown.size * vec2(0.5, 0.6)
-  @point = (from + step).max(shown.top_left).min(shown.top_left + shown.size)
+  from = target() else aim.nearest_ground(game.valley, shown.top_left + shown.size * vec2(0.5, 0.6))
+  @cursor = grid.cell_at(grid.column_of(from) + across, grid.row_of(from) + down) else from
 }
 
 // ## Working
 
 fn use_tool() {
-  at = @point else return
-  cell = target(at) else return
+  cell = target() else return
   game.work(@tool, cell) catch refusal { toasts.show(refusal.message, duration: 3s) }
 }
 

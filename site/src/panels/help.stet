@@ -21,7 +21,7 @@ pub view Help() {
     </p>
     <p>
       "Scroll or pinch to zoom, and drag to look around. Without a pointer, the arrow keys move your "
-      "tool and Enter uses it."
+      "tool, Enter uses it, and + and − zoom."
     </p>
     <shortcuts.Sheet commands={commands.all}/>
     <footer>

@@ -28,11 +28,12 @@ pub fn ground_at(valley: Valley, point: Vec2) -> Cell? {
   nearest_ground(valley, point)
 }
 
-fn nearest_ground(valley: Valley, point: Vec2) -> Cell? {
+pub fn nearest_ground(valley: Valley, point: Vec2) -> Cell {
   column = point.x.round().to_int_clamped(0, grid.columns - 1)
   List
-    .filled_by(rows, row => row * grid.columns + column)
-    .min_by(cell => (foot_of(valley, cell).y - point.y).abs())
+      .filled_by(rows, row => row * grid.columns + column)
+      .min_by(cell => (foot_of(valley, cell).y - point.y).abs())
+    else panic("a column has cells")
 }
 
 // People point at the body of a thing, which is drawn `rise` above its cell.

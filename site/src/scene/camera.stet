@@ -43,6 +43,15 @@ pub fn Viewport.follow(edit self, motion: Motion) {
   @placement.y = max(min(@placement.y, -highest * scale), @height - F64(picture.bottom) * scale)
 }
 
+// Moves as little as it can to keep a point clear of the window's edges, where the panels are.
+pub fn Viewport.bring_into_view(edit self, point: Vec2) {
+  x = @placement.x + F64(point.x) * @placement.scale
+  y = @placement.y + F64(point.y) * @placement.scale
+  dx = x.clamp(@width * 0.2, @width * 0.8) - x
+  dy = y.clamp(@height * 0.2, @height * 0.8) - y
+  @follow(Motion { x: x + dx, y: y + dy, dx, dy })
+}
+
 // The point of the picture that's drawn at this pixel.
 pub fn Viewport.point_under(self, x: F64, y: F64) -> Vec2 {
   (across, down) = @placement.point_under(x, y)
@@ -77,4 +86,13 @@ test "no gesture shows past the valley's edges" (width: u8, height: u8, moves: L
       and far.x < picture.right + 0.01
       and far.y < picture.bottom + 0.01
   }
+}
+
+test "any point can be brought into view, at any zoom" (width: u8, height: u8, x: u8, y: u8) {
+  var viewport = Viewport(F64(width) * 10.0, F64(height) * 10.0)
+  viewport.follow(Motion { x: 0.0, y: 0.0, scale: each(1.0, 4.0) })
+  point = vec2(F32(x) / 255.0 * picture.right, picture.bottom - F32(y) / 255.0 * 59.0)
+  viewport.bring_into_view(point)
+  shown = viewport.camera()
+  expect (point.max(shown.top_left).min(shown.top_left + shown.size) - point).length() < 0.01
 }
