@@ -4,8 +4,8 @@ import graphics as g
 import shading { Rgba, Vec2, rgba, vec2 }
 import ../rules/air { Air }
 import ../rules/calendar { steps_per_second }
-import ../rules/grid { Cell, cell_count, centimeter, columns, rows }
-import ../rules/land { Land }
+import ../rules/grid { Cell, cell_count, centimeter, columns, meter, rows }
+import ../rules/land { Land, Plot }
 import ../rules/valley { Valley }
 import ./picture { meters }
 
@@ -57,4 +57,14 @@ fn drift_at(air: Air, cell: Cell) -> Vec2 {
   scale = F32(steps_per_second) / F32(2 * (air.depths[cell] + centimeter))
   velocity = vec2(F32(east), F32(south)) * scale
   velocity / (1.0 + velocity.length() / top_speed)
+}
+
+fn hedged_meadow(hedge: Cell) -> Land {
+  List.filled_by(cell_count, cell => Plot { ground: 0, cover: :meadow, has_hedge: cell == hedge })
+}
+
+test "a hedge on the valley's west side shows no fog from a pool on its east side" {
+  hedge = 20 * columns
+  depths: List<Size> = List.filled_by(cell_count, cell => if cell == hedge - 1 { meter } else { 0 })
+  expect shown_depth(hedged_meadow(hedge), depths, hedge) == 0.0
 }
