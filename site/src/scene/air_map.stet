@@ -68,3 +68,12 @@ test "a hedge on the valley's west side shows no fog from a pool on its east sid
   depths: List<Size> = List.filled_by(cell_count, cell => if cell == hedge - 1 { meter } else { 0 })
   expect shown_depth(hedged_meadow(hedge), depths, hedge) == 0.0
 }
+
+test "a hedge shows the average of the air in the cells that it touches, and no other" {
+  depths: List<Size> = List.filled_by(cell_count, cell => cell * cell % 997 * centimeter)
+  hedge = each(0, 1, 20, rows - 1) * columns + each(0, 1, 50, columns - 1)
+  touching =
+    List.filled_by(cell_count, cell => cell).filter(cell => grid.distance_squared(cell, hedge) == 1)
+  expect shown_depth(hedged_meadow(hedge), depths, hedge)
+    == meters(depths[hedge] + touching.sum(cell => depths[cell]) / touching.size)
+}
