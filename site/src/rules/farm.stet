@@ -110,10 +110,10 @@ pub fn old_orchards(terrain: Terrain, land: Land) -> List<Tree> {
 }
 
 fn is_open_sward(land: Land, cell: Cell) -> Bool {
-  [0, -1, 1, -grid.columns, grid.columns].all(
-    step => land.get(cell + step) is some(plot) and plot.cover == :sward and not plot.has_hedge
-  )
+  is_open(land[cell]) and grid.neighbors(cell).all(other => is_open(land[other]))
 }
+
+fn is_open(plot: Plot) -> Bool { plot.cover == :sward and not plot.has_hedge }
 
 // Each field has one variety, and so has each hollow.
 fn variety_at(terrain: Terrain, at: Vec2) -> Variety {

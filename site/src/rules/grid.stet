@@ -44,6 +44,16 @@ pub spec fn share_a_side(a: Cell, b: Cell) -> Bool {
   (column_of(a) - column_of(b)).abs() + (row_of(a) - row_of(b)).abs() == 1
 }
 
+// The cells to the west, east, north and south, of those that are in the valley.
+pub fn neighbors(cell: Cell) -> List<Cell> {
+  claim every other in result { share_a_side(cell, other) }
+
+  [(-1, 0), (1, 0), (0, -1), (0, 1)].filter_map(
+    ((across, down)) => cell_at(column_of(cell) + across, row_of(cell) + down)
+  )
+}
+
+expect neighbors(211) == [210, 212, 107, 315] and neighbors(columns - 1) == [102, 207]
 expect cell_at(3, 2) == 211 and column_of(211) == 3 and row_of(211) == 2
 expect cell_at(columns, 0) is none and cell_at(0, -1) is none
 expect distance_squared(0, 4 * columns + 3) == 25

@@ -37,15 +37,8 @@ fn pixel_for(land: Land, air: Air, cell: Cell) -> Rgba {
 fn shown_depth(land: Land, depths: [Size], cell: Cell) -> F32 {
   if not land[cell].has_hedge { return meters(depths[cell]) }
 
-  var total = 0, count = 0
-  for step in [-1, 1, -columns, columns] {
-    if land.get(cell + step)?.has_hedge == false {
-      total += depths[cell + step]
-      count += 1
-    }
-  }
-
-  meters(depths[cell] + total / max(count, 1))
+  open = grid.neighbors(cell).filter(other => not land[other].has_hedge)
+  meters(depths[cell] + open.sum(other => depths[other]) / max(open.size, 1))
 }
 
 // A film of air on a steep slope moves too fast to follow by eye, so speeds level off toward this.

@@ -1,6 +1,6 @@
 // The keeper and the sheep. They're only for show, and change nothing in the valley.
 import shading { Vec2, random, vec2 }
-import ../rules/grid { Cell, cell_count, column_of, row_of }
+import ../rules/grid { Cell, cell_count, row_of }
 import ../rules/terrain { place_of }
 import ../rules/valley { Valley }
 import ./picture { meters }
@@ -85,8 +85,7 @@ pub fn graze(edit flock: List<Walker>, valley: Valley, seconds: F32) {
 }
 
 fn next_mouthful(valley: Valley, from: Cell, seed: Int) -> Cell {
-  [(-1, 0), (1, 0), (0, -1), (0, 1)]
-      .filter_map(((across, down)) => grid.cell_at(column_of(from) + across, row_of(from) + down))
+  grid.neighbors(from)
       .filter(cell => can_graze(valley, cell))
       .min_by(cell => meters(valley.air.depths[cell]) + random(seed * 7 + cell) * 0.1)
     else from
