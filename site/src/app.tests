@@ -326,6 +326,19 @@ test "the valley is still there after the browser takes its GPU away" {
   expect count_around(tab, open_meadow, 1.1, is_pink) > 3
 }
 
+test "the browser asks before the page is left, once there's work in the valley to lose" {
+  set_time_limit(10m)
+  tab = open_valley()
+  tab.reload()
+  wait(300ms)
+  expect tab.browser_messages().is_empty()
+
+  tab.click("Peach")
+  tap(tab, open_meadow)
+  tab.reload()
+  expect tab.browser_messages() == ["Leave site?"]
+}
+
 // ## The panels
 
 // The liters that have formed, are in the valley, have mixed away and have drained out.
