@@ -2,6 +2,7 @@
 import browser
 import gpu
 import graphics
+import router
 import widgets/dialog
 import widgets/shortcuts
 import widgets/toasts
@@ -35,6 +36,13 @@ task find_gpu {
 
     await sleep(2s)
   }
+}
+
+// Nothing is saved, so leaving would lose the keeper's work.
+task guard_work {
+  run while game.last_worked is not none
+
+  await router.ask_before_leaving("Leave this valley? Its trees, hedges and fans will be lost.")
 }
 
 task play {
