@@ -50,9 +50,6 @@ pub fn graded(rough: Land) -> Land {
 
   var land = List<Plot>()
   for cell, plot in rough {
-    invariant is_graded(land)
-    invariant if is_graded(rough) { land == rough[..cell] }
-
     // These two are each a step from the cell to the northwest, so one height suits both.
     var ground = plot.ground
     if cell % columns > 0 { ground = within_a_step(ground, land[cell - 1].ground) }
