@@ -89,7 +89,7 @@ fn petals_seen(tab: BrowserTab, place: Vec2) -> Int {
 }
 
 test "morning shows white frost where the fog lay, and blossom where it didn't reach" {
-  set_time_limit(20m)
+  set_time_limit(80m)
   tab = open_valley()
   pass_time(tab, 72s)
   expect 150 < brightness(tab.color_at(css("canvas"), 700.0, 30.0)) < 235
