@@ -214,6 +214,31 @@ test "a frozen sapling can't be dug up and planted again in full blossom" {
   expect valley.plant(1000, :peach) fails Refusal.no_saplings
 }
 
+test "a tree that's dug up stays in that spring's figures, and leaves them in the next" {
+  var valley = Valley(1)
+  valley.run_until(calendar.sunrise)
+  bare = valley.trees.filter(tree => not tree.has_survived())
+  for tree in bare { valley.clear(tree.cell) }
+  expect bare.size == 7
+  expect valley.harvest() == Harvest { trees: 65, survivors: 58, percent: 65, baskets: 562 }
+
+  valley.clear(8 * grid.columns + 30)  // This is an unharmed apple.
+  expect valley.harvest() == Harvest { trees: 65, survivors: 57, percent: 64, baskets: 550 }
+
+  valley.run_until(0)
+  expect valley.harvest() is Harvest { trees: 57, survivors: 57, percent: 100, .. }
+}
+
+test "a sapling that's given back leaves the figures at once, but a frozen one stays in them" {
+  var valley = empty_valley()
+  for cell in [1000, 1010, 1020] { valley.plant(cell, :peach) }
+  valley.trees[2].chill(meter)
+  valley.clear(1010)
+  expect valley.harvest() == Harvest { trees: 2, survivors: 2, percent: 99, baskets: 8 }
+  valley.clear(1020)
+  expect valley.harvest() == Harvest { trees: 2, survivors: 1, percent: 50, baskets: 4 }
+}
+
 test "it takes 80 whole baskets to earn a sapling" {
   harvests =
     [79, 80, 159, 160].map(baskets => Harvest { trees: 9, survivors: 9, percent: 90, baskets })
