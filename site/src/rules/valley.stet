@@ -61,6 +61,18 @@ pub type Valley {
     }
   }
 
+  // No work hides a loss. Only planting can raise the share of blossom that's alive, and only an
+  // untouched sapling joins or leaves the spring's count of trees.
+  claim every pub method except [step] {
+    @trees.size > old @trees.size or @harvest().percent <= old @harvest().percent
+  }
+  claim every pub method except [step] { @trees_for_good() == old @trees_for_good() }
+
+// The trees in this spring's figures, apart from the saplings that could still be given back.
+spec fn Valley.trees_for_good(self) -> Int {
+  @harvest().trees - @trees.count(tree => tree.is_fresh() and not tree.is_dormant)
+}
+
 // The saplings that the cold hasn't touched, whether they're in the ground or not.
 spec fn Valley.good_saplings(self) -> Int { @saplings + @trees.count(tree => tree.is_fresh()) }
 
