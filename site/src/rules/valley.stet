@@ -15,12 +15,14 @@ import ./tree { Bough, Tree, Variety }
 const first_saplings = 8
 const baskets_per_sapling = 80
 
-// `stirring` is worked out from `fans`, and kept because every step needs it.
+// `stirring` is worked out from `fans`, and kept because every step needs it. `uprooted` counts the
+// trees that have been dug up and lost this spring.
 pub type Valley {
   pub readonly terrain: Terrain,
   pub readonly land: Land,
   pub readonly air: Air,
   pub readonly trees: List<Tree>,
+  uprooted: Size = 0,
   pub readonly fans: List<Cell> = [],
   stirring: Stirring,
   pub readonly saplings: Int = first_saplings,
@@ -120,6 +122,7 @@ pub fn Valley.step(edit self) {
       and @air.deepest == @air.depths
       and @air.mixed == 0
       and @air.drained == 0
+      and @harvest().trees == @trees.size
       and @saplings == was.saplings + was.harvest().saplings()
       and every k, tree in @trees { tree == was.trees[k].next_spring() }
   }
@@ -213,6 +216,7 @@ fn Valley.begin_next_spring(edit self) {
   @saplings += harvest.saplings()
   @best_baskets = max(harvest.baskets, @best_baskets else 0)
   @trees = @trees.map(tree => tree.next_spring())
+  @uprooted = 0
   @air.begin_night()
   (@year, @tick) = (@year + 1, 0)
 }
@@ -220,13 +224,13 @@ fn Valley.begin_next_spring(edit self) {
 // ## The harvest
 
 // How the trees that budded this spring stand. `percent` is the share of their blossom that's
-// still alive.
+// still alive. One that has been dug up counts as having lost it all.
 pub data Harvest { trees: Int, survivors: Int, percent: Int, baskets: Int }
 
 pub fn Harvest.saplings(self) -> Int { @baskets / baskets_per_sapling }
 
 pub fn Valley.harvest(self) -> Harvest {
-  trees = @trees.count(tree => not tree.is_dormant)
+  trees = @trees.count(tree => not tree.is_dormant) + @uprooted
   budded = trees * tree.bough_count * tree.full_blossom
   Harvest {
     trees,
@@ -234,6 +238,15 @@ pub fn Valley.harvest(self) -> Harvest {
     percent: @trees.sum(tree => tree.living_blossom()) * 100 / max(budded, 1),
     baskets: @trees.sum(tree => tree.baskets() * @land[tree.cell].cover.soil),
   }
+}
+
+// The share that's alive is no lower with one more tree in full blossom.
+proof fn whole_tree_raises_share(living: Int, trees: Int) {
+  spec whole = tree.bough_count * tree.full_blossom
+
+  require 0 <= living <= trees * whole
+
+  claim living * 100 / max(trees * whole, 1) <= (living + whole) * 100 / ((trees + 1) * whole)
 }
 
 // ## The keeper's work
@@ -318,7 +331,8 @@ pub fn Valley.clear(edit self, cell: Cell) {
   }
 
   position = @trees.find_where(tree => tree.cell == cell) else fail Refusal.nothing_to_clear
-  if @trees.remove(position).is_fresh() { @saplings += 1 }
+  if @trees.remove(position).is_fresh() { @saplings += 1 } else { @uprooted += 1 }
+  proof whole_tree_raises_share(@trees.sum(tree => tree.living_blossom()), @harvest().trees)
 }
 
 // Opens a gap about three cells wide.
