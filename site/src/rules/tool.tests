@@ -6,6 +6,7 @@ import ./valley { Refusal }
 // These places are in the first valley.
 const open_meadow = 22 * columns + 76
 const low_peach = 41 * columns + 63
+const cottage = 4 * columns + 33
 
 fn planted_by(tool: Tool) -> (Str, Variety?) {
   var valley = Valley(1)
@@ -31,6 +32,18 @@ test "digging up a grown tree gives no sapling, but digging up a sapling does" {
   expect valley.saplings == 7 and valley.trees.size == 65
   Tool.clear.apply(edit valley, low_peach)
   expect valley.saplings == 8 and valley.trees.size == 64
+}
+
+test "neither a hedge nor a fan can stand in the cottage, or anywhere in its yard" {
+  var valley = Valley(1)
+  tool = each(Tool.hedge, Tool.fan)
+  yard = List.filled_by(grid.cell_count, cell => cell).filter(at => valley.land[at].cover == :yard)
+  expect yard.has(cottage)
+  for cell in yard { expect tool.apply(edit valley, cell) fails Refusal.no_room }
+  expect valley.fans.is_empty() and valley.land == Valley(1).land
+
+  // The yard ends three cells from the cottage.
+  expect tool.apply(edit valley, cottage + 4) succeeds
 }
 
 // ## A plain model of the tools
