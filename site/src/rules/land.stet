@@ -47,6 +47,7 @@ pub spec fn is_graded(land: [Plot]) -> Bool {
 pub fn graded(rough: Land) -> Land {
   claim is_graded(result)
   claim if is_graded(rough) { result == rough }
+  claim every cell, plot in result { plot == Plot { ..rough[cell], ground: plot.ground } }
 
   var land = List<Plot>()
   for cell, plot in rough {

@@ -50,6 +50,10 @@ pub type Valley {
     every earlier in 0..k { @fans[earlier] != fan }
   }
 
+  // No hedge or fan stands in the farmyard.
+  claim every plot in @land { not (plot.cover == :yard and plot.has_hedge) }
+  claim every fan in @fans { @land[fan].cover != :yard }
+
   // These hold of all the keeper's work, including any kind that's added later.
   claim every pub method except [step] { spares_blossom(old @trees, @trees) }
   claim every pub method except [step] { spares_air(old self, self) }
