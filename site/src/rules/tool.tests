@@ -99,12 +99,13 @@ fn Model.apply(edit self, tool: Tool, cell: Cell, cover: Cover) -> Refusal? {
       if @things.size == before { return :no_hedge }
     }
     :hedge => {
+      if cover == :yard { return :no_room }
       if here is none { @things.push(Thing { cell, kind: :hedge }) }
       if here is some(kind) and kind != :hedge { return :no_room }
     }
     :fan => {
       if cover == :water { return :too_wet }
-      if here is not none { return :no_room }
+      if cover == :yard or here is not none { return :no_room }
       standing = @things.filter(thing => thing.kind == :fan)
       if standing.size == 3 { @things.retain(thing => thing != standing[0]) }
       @things.push(Thing { cell, kind: :fan })
@@ -127,16 +128,17 @@ fn refusal_of(edit valley: Valley, tool: Tool, cell: Cell) -> Refusal? {
   none
 }
 
-// The work is kept to a patch that has grown trees, the brook and a hedge, so that they get in its
-// way.
+// The work is kept to a patch, so that things get in its way. One has grown trees, the brook and a
+// hedge, and the other has the farmyard.
 test "the tools agree with a plain list of things" (seed: Int) {
   var valley = Valley(1)
   for k in 0..4 { valley.plant(open_meadow + 3 * k, :pear) }  // Now the saplings can run out.
 
+  corner = each(37 * columns + 52, 27)
   var model = Model.of(valley), dice = random.new(seed)
   for _ in 0..100 {
     tool = Tool.all[dice.below(Tool.all.size)]
-    cell = (37 + dice.below(10)) * columns + 52 + dice.below(14)
+    cell = corner + dice.below(10) * columns + dice.below(14)
     expect refusal_of(edit valley, tool, cell) == model.apply(tool, cell, valley.land[cell].cover)
     expect valley.saplings == model.saplings
   }

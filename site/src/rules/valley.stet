@@ -301,7 +301,8 @@ pub fn Valley.plant(edit self, cell: Cell, variety: Variety) {
 // When all the fans are out, the one that has stood longest is moved. A fan's mast is thin enough
 // to stand between trees.
 pub fn Valley.place_fan(edit self, cell: Cell) {
-  claim fails == (@land[cell].cover == :water or @land[cell].has_hedge or (old self).is_taken(cell))
+  claim fails
+    == (@land[cell].cover is :water | :yard or @land[cell].has_hedge or (old self).is_taken(cell))
   claim if fails { identical(self, old self) }
   claim identical(self, Valley { ..old self, fans: @fans, stirring: @stirring })
   claim if succeeds {
@@ -309,7 +310,7 @@ pub fn Valley.place_fan(edit self, cell: Cell) {
   }
 
   if @land[cell].cover == :water { fail Refusal.too_wet }
-  if @land[cell].has_hedge or @is_taken(cell) { fail Refusal.no_room }
+  if @land[cell].has_hedge or not @is_vacant(cell) { fail Refusal.no_room }
   if @fans.size == most_fans { _ = @fans.remove(0) }
   @fans.push(cell)
   @stirring = fans.stirring(@fans)
@@ -318,6 +319,9 @@ pub fn Valley.place_fan(edit self, cell: Cell) {
 fn Valley.is_taken(self, cell: Cell) -> Bool {
   @fans.has(cell) or @trees.any(tree => tree.cell == cell)
 }
+
+// Whether there's no tree, fan or farmyard in the way.
+fn Valley.is_vacant(self, cell: Cell) -> Bool { @land[cell].cover != :yard and not @is_taken(cell) }
 
 // Takes away the fan or digs up the tree that's in a cell. A sapling can be planted again, unless
 // the cold has touched it.
@@ -361,7 +365,7 @@ pub fn Valley.cut_gap(edit self, around: Cell) {
 // The work stirs away the air in this cell. Otherwise the hedge would lift it, and so carry it
 // across.
 pub fn Valley.lay_hedge(edit self, cell: Cell) {
-  claim fails == @is_taken(cell)
+  claim fails == (@land[cell].cover == :yard or @is_taken(cell))
   claim if fails { identical(self, old self) }
   claim identical(self, Valley { ..old self, land: @land, air: @air })
   claim every other, plot in old @land {
@@ -369,7 +373,7 @@ pub fn Valley.lay_hedge(edit self, cell: Cell) {
   }
 
   if @land[cell].has_hedge { return }
-  if @is_taken(cell) { fail Refusal.no_room }
+  if not @is_vacant(cell) { fail Refusal.no_room }
   @air.clear(cell)
   @land[cell].has_hedge = true
 }

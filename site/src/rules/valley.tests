@@ -261,7 +261,7 @@ test "a poor harvest leaves the record of the best one as it was" {
   expect valley.year == 2 and valley.best_baskets == 500
 }
 
-test "a hedge can be laid anywhere but on a tree, and cut three cells at a time" {
+test "a hedge can be laid beside a tree but not on it, and cut three cells at a time" {
   var valley = empty_valley()
   valley.plant(999, :apple)
   expect valley.lay_hedge(999) fails Refusal.no_room
