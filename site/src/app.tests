@@ -224,18 +224,83 @@ test "a drag keeps the tool that it began with, whichever is chosen meanwhile" {
   tab = open_valley()
   tab.click("Pause")
   for k, tool in Tool.all {
-    start = vec2(84.0, 18.0 + F32(2 * k))
+    start = vec2(85.0, 18.0 + F32(2 * k))
     tab.click("Lay hedge")
     point_at(tab, start)
     tab.pointer_down()
     tab.press("{k + 1}")
-    point_at(tab, start + vec2(8.0, 0.0))
+    point_at(tab, start + vec2(7.0, 0.0))
     tab.pointer_up()
     expect tab.attribute(tool.label, "aria-pressed") == "true"
 
     tab.click("Lay hedge")
-    point_at(tab, start + vec2(8.0, 0.0))
+    point_at(tab, start + vec2(7.0, 0.0))
     expect tab.texts(css(".probe p")) == ["A hedge, with 0.00 m of cold air on top"]
+  }
+}
+
+fn drag_along_row(tab: BrowserTab, row: F32, from: F32, to: F32) {
+  point_at(tab, vec2(from, row))
+  tab.pointer_down()
+  point_at(tab, vec2(to, row))
+  tab.pointer_up()
+}
+
+fn is_hedged(tab: BrowserTab, place: Vec2) -> Bool {
+  point_at(tab, place)
+  tab.has_text(css(".probe"), "A hedge")
+}
+
+fn notices(tab: BrowserTab) -> List<Text> {
+  tab.texts(css(".toast")).map(text => text.replace(" ×", ""))
+}
+
+const no_hedging = "There's no hedging left until next spring."
+
+test "a drag that runs out of hedging keeps what it laid first, and says so once" {
+  set_time_limit(10m)
+  tab = open_valley()
+  tab.click("Pause")
+  tab.click("Lay hedge")
+  expect tab.texts(css(".hint b")) == ["60 lengths left."]
+  point_at(tab, vec2(0.0, 1.0))
+  tab.pointer_down()
+  for column in [70.0, 90.0, 102.8] { point_at(tab, vec2(F32(column), 1.0)) }
+  tab.pointer_up()
+  expect notices(tab) == [no_hedging] and tab.texts(css(".hint b")) == ["0 lengths left."]
+  expect [0, 59, 60, 102].map(column => is_hedged(tab, vec2(F32(column), 1.0)))
+    == [true, true, false, false]
+
+  // Cutting gives none back.
+  pass_time(tab, 4s)
+  tab.click("Cut gap")
+  tap(tab, vec2(30.0, 1.0), above: 0.8)
+  tab.click("Lay hedge")
+  tap(tab, vec2(30.0, 1.0))
+  expect notices(tab) == [no_hedging] and not is_hedged(tab, vec2(30.0, 1.0))
+
+  // Each later drag is told too, but only if it would have laid any.
+  pass_time(tab, 4s)
+  drag_along_row(tab, 1.0, 40.0, 59.0)
+  expect notices(tab).is_empty()
+  drag_along_row(tab, 1.0, 50.0, 70.0)
+  expect notices(tab) == [no_hedging]
+}
+
+test "a drag over a hedge uses no more hedging, and the farmyard takes none, and no fan" {
+  set_time_limit(10m)
+  tab = open_valley()
+  tab.click("Pause")
+  for (label, left) in [("Fan", "3 spare."), ("Lay hedge", "60 lengths left.")] {
+    tab.click(label)
+    tap(tab, vec2(33.0, 4.0))
+    expect tab.texts(css(".hint b")) == [left]
+  }
+
+  expect notices(tab) == ["There isn't room here.", "There isn't room here."]
+  for _ in 0..2 {
+    drag_along_row(tab, 1.0, 40.0, 49.0)
+    expect tab.texts(css(".hint b")) == ["50 lengths left."]
   }
 }
 

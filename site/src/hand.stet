@@ -6,6 +6,7 @@ import ./game
 import ./rules/fans
 import ./rules/grid { Cell }
 import ./rules/tool { Tool }
+import ./rules/valley { Refusal }
 import ./scene/aim
 import ./scene/camera { Viewport }
 import ./scene/marker { Marker }
@@ -21,6 +22,7 @@ var cursor: Cell? = none
 
 // The tool that a drag works with, or none if it moves the view. That's settled when it begins.
 var stroke_tool: Tool? = none
+var has_stroke_run_out = false
 var pointers = gestures.Pointers.new()
 
 pub fn choose(chosen: Tool) { @tool = chosen }
@@ -49,6 +51,7 @@ pub fn press(event: PointerEvent) {
   (@point, @cursor) = (@viewport.point_under(event.x, event.y), none)
   is_stroke = event.button == 0 and @pointers.count() == 1 and can_start_stroke()
   @stroke_tool = if is_stroke { @tool } else { none }
+  @has_stroke_run_out = false
 }
 
 fn can_start_stroke() -> Bool {
@@ -113,12 +116,19 @@ fn nudge(across: Int, down: Int) {
 
 fn use_tool() {
   cell = target() else return
-  game.work(@tool, cell) catch refusal { toasts.show(refusal.message, duration: 3s) }
+  game.work(@tool, cell) catch refusal { explain(refusal) }
 }
 
-// A stroke just passes over any cell where its tool can't work.
+// A stroke just passes over any cell where its tool can't work, but says once if it runs out.
 fn stroke(held: Tool, from: Vec2, to: Vec2) {
   for cell in aim.swept(game.valley, held, from, to) {
-    game.work(held, cell) catch _ {}
+    game.work(held, cell) catch refusal {
+      if refusal == :no_hedging and not @has_stroke_run_out {
+        @has_stroke_run_out = true
+        explain(refusal)
+      }
+    }
   }
 }
+
+fn explain(refusal: Refusal) { toasts.show(refusal.message, duration: 3s) }

@@ -12,7 +12,8 @@ pub view Help() {
     </p>
     <p>
       "Blossom is only harmed when the fog is above it, and it turns blue while it's freezing. Cut "
-      "gaps to drain a pool, but mind what's below. A hollow has no hedge to cut, so give it a fan."
+      "gaps to drain a pool, but mind what's below. A hollow has no hedge to cut, so give it a fan. "
+      "Each spring brings 60 lengths of new hedge, and cutting gives none back."
     </p>
     <p>
       "At dawn, frost shows where the cold lay deepest. Trees that bloom grow taller, and their fruit "

@@ -17,6 +17,7 @@ table icon_of(tool: Tool) -> icons.Drawing {
 pub view Toolbar() {
   live spare_fans = most_fans - game.valley.fans.size
   live saplings = game.valley.saplings
+  live hedging = game.valley.hedging
 
   <footer>
     <p class="hint">
@@ -24,6 +25,7 @@ pub view Toolbar() {
       if hand.tool.variety() is not none {
         <b>" {@saplings.with_noun("sapling", "saplings")} left."</b>
       }
+      if hand.tool == :hedge { <b>" {@hedging.with_noun("length", "lengths")} left."</b> }
       if hand.tool == :fan { <b>" {@spare_fans} spare."</b> }
     </p>
     <div class="panel tools" role="group" aria-label="Tools">

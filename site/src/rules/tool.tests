@@ -40,7 +40,7 @@ test "neither a hedge nor a fan can stand in the cottage, or anywhere in its yar
   yard = List.filled_by(grid.cell_count, cell => cell).filter(at => valley.land[at].cover == :yard)
   expect yard.has(cottage)
   for cell in yard { expect tool.apply(edit valley, cell) fails Refusal.no_room }
-  expect valley.fans.is_empty() and valley.land == Valley(1).land
+  expect valley == Valley(1)
 
   // The yard ends three cells from the cottage.
   expect tool.apply(edit valley, cottage + 4) succeeds
@@ -52,7 +52,7 @@ type Kind = hedge | fan | sapling(Variety) | grown(Variety)
 data Thing { cell: Cell, kind: Kind }
 
 // Things are listed in the order that they were put there.
-data Model { things: List<Thing>, saplings: Int }
+data Model { things: List<Thing>, saplings: Int, hedging: Int }
 
 fn Model.of(valley: Valley) -> Model {
   var things = List<Thing>()
@@ -66,7 +66,7 @@ fn Model.of(valley: Valley) -> Model {
     things.push(Thing { cell: tree.cell, kind })
   }
 
-  Model { things, saplings: valley.saplings }
+  Model { things, saplings: valley.saplings, hedging: valley.hedging }
 }
 
 // Whether it's at most `each_way` cells off in each direction, and `in_all` in the two together.
@@ -100,8 +100,13 @@ fn Model.apply(edit self, tool: Tool, cell: Cell, cover: Cover) -> Refusal? {
     }
     :hedge => {
       if cover == :yard { return :no_room }
-      if here is none { @things.push(Thing { cell, kind: :hedge }) }
-      if here is some(kind) and kind != :hedge { return :no_room }
+      if here is some(kind) {
+        return if kind == :hedge { none } else { :no_room }
+      }
+
+      if @hedging == 0 { return :no_hedging }
+      @things.push(Thing { cell, kind: :hedge })
+      @hedging -= 1
     }
     :fan => {
       if cover == :water { return :too_wet }
@@ -132,7 +137,10 @@ fn refusal_of(edit valley: Valley, tool: Tool, cell: Cell) -> Refusal? {
 // hedge, and the other has the farmyard.
 test "the tools agree with a plain list of things" (seed: Int) {
   var valley = Valley(1)
-  for k in 0..4 { valley.plant(open_meadow + 3 * k, :pear) }  // Now the saplings can run out.
+
+  // Now the saplings and the hedging can run out.
+  for k in 0..4 { valley.plant(open_meadow + 3 * k, :pear) }
+  for k in 0..50 { valley.lay_hedge(50 + k) }
 
   corner = each(37 * columns + 52, 27)
   var model = Model.of(valley), dice = random.new(seed)
@@ -140,7 +148,7 @@ test "the tools agree with a plain list of things" (seed: Int) {
     tool = Tool.all[dice.below(Tool.all.size)]
     cell = corner + dice.below(10) * columns + dice.below(14)
     expect refusal_of(edit valley, tool, cell) == model.apply(tool, cell, valley.land[cell].cover)
-    expect valley.saplings == model.saplings
+    expect valley.saplings == model.saplings and valley.hedging == model.hedging
   }
 
   expect Model.of(valley).things.sorted_by(thing => thing.cell)

@@ -15,6 +15,10 @@ import ./tree { Bough, Tree, Variety }
 const first_saplings = 8
 const baskets_per_sapling = 80
 
+// The lengths of hedge that are left to lay this spring. Each fills one cell.
+const hedging_per_spring = 60
+type Hedging = Int where 0 <= it <= hedging_per_spring
+
 // `stirring` is worked out from `fans`, and kept because every step needs it. `uprooted` counts the
 // trees that have been dug up and lost this spring.
 pub type Valley {
@@ -26,6 +30,7 @@ pub type Valley {
   pub readonly fans: List<Cell> = [],
   stirring: Stirring,
   pub readonly saplings: Int = first_saplings,
+  pub readonly hedging: Hedging = hedging_per_spring,
   pub readonly best_baskets: Int? = none,
   pub readonly year: Int = 1,
   pub readonly tick: Tick = 0,
@@ -74,6 +79,13 @@ pub type Valley {
   }
   claim every pub method except [step] { @trees_for_good() == old @trees_for_good() }
 
+  // Each cell that becomes a hedge uses one length, and no work gives any back.
+  claim every pub method except [step] { @hedging == old @hedging - hedges_laid(old @land, @land) }
+
+spec fn hedges_laid(before: Land, after: Land) -> Int {
+  range_list(0, grid.cell_count).count(cell => after[cell].has_hedge and not before[cell].has_hedge)
+}
+
 // The trees in this spring's figures, apart from the saplings that could still be given back.
 spec fn Valley.trees_for_good(self) -> Int {
   @harvest().trees - @trees.count(tree => tree.is_fresh() and not tree.is_dormant)
@@ -102,6 +114,7 @@ pub spec fn spares_air(before: Valley, after: Valley) -> Bool {
 
 pub fn Valley.new(seed: Int) -> Valley {
   claim result.air.formed == 0 and every cell: Cell { result.air.deepest[cell] == 0 }
+  claim result.hedging == 60
 
   terrain = Terrain(seed)
   land = farm.lay_out(terrain)
@@ -127,6 +140,7 @@ pub fn Valley.step(edit self) {
       and @air.mixed == 0
       and @air.drained == 0
       and @harvest().trees == @trees.size
+      and @hedging == 60
       and @saplings == was.saplings + was.harvest().saplings()
       and every k, tree in @trees { tree == was.trees[k].next_spring() }
   }
@@ -220,7 +234,7 @@ fn Valley.begin_next_spring(edit self) {
   @saplings += harvest.saplings()
   @best_baskets = max(harvest.baskets, @best_baskets else 0)
   @trees = @trees.map(tree => tree.next_spring())
-  @uprooted = 0
+  (@uprooted, @hedging) = (0, hedging_per_spring)
   @air.begin_night()
   (@year, @tick) = (@year + 1, 0)
 }
@@ -257,6 +271,7 @@ proof fn whole_tree_raises_share(living: Int, trees: Int) {
 
 pub table Refusal  | message: Str {
   no_saplings      | "There are no saplings left. A good harvest earns more."
+  no_hedging       | "There's no hedging left until next spring."
   no_soil          | "A fruit tree needs open soil."
   no_room          | "There isn't room here."
   too_wet          | "A fan can't stand in water."
@@ -365,15 +380,19 @@ pub fn Valley.cut_gap(edit self, around: Cell) {
 // The work stirs away the air in this cell. Otherwise the hedge would lift it, and so carry it
 // across.
 pub fn Valley.lay_hedge(edit self, cell: Cell) {
-  claim fails == (@land[cell].cover == :yard or @is_taken(cell))
+  spec is_blocked = (old @land)[cell].cover == :yard or (old self).is_taken(cell)
+  claim (fails :no_room) == is_blocked
+  claim fails == (is_blocked or (old @hedging == 0 and not (old @land)[cell].has_hedge))
   claim if fails { identical(self, old self) }
-  claim identical(self, Valley { ..old self, land: @land, air: @air })
+  claim identical(self, Valley { ..old self, land: @land, air: @air, hedging: @hedging })
   claim every other, plot in old @land {
     @land[other] == Plot { ..plot, has_hedge: plot.has_hedge or (succeeds and other == cell) }
   }
 
   if @land[cell].has_hedge { return }
   if not @is_vacant(cell) { fail Refusal.no_room }
+  if @hedging == 0 { fail Refusal.no_hedging }
+  @hedging -= 1
   @air.clear(cell)
   @land[cell].has_hedge = true
 }

@@ -53,7 +53,7 @@ test "in each weather, a night makes just its own cold, and the sun clears even 
   (year, degree_steps) = each((1, 22_320), (2, 14_700), (3, 37_560), (4, 29_940))
   var valley = empty_valley()
   valley.year = year
-  for cell in grid.cell_count - grid.columns..grid.cell_count { valley.lay_hedge(cell) }
+  for edit plot in valley.land[grid.cell_count - grid.columns..] { plot.has_hedge = true }
   valley.run_until(day_length - 1)
   meadows = 55 * 104 - 1
   expect valley.air.formed == meadows * 7 * degree_steps and valley.air.pooled() == 0
@@ -270,6 +270,38 @@ test "a hedge can be laid beside a tree but not on it, and cut three cells at a 
   expect valley.land[1000..1005].map(plot => plot.has_hedge) == [true, false, false, false, true]
   expect valley.cut_gap(1002) fails Refusal.no_hedge
   expect valley.plant(1004, :apple) fails Refusal.no_room
+}
+
+test "a spring's hedging runs out after 60 cells, and cutting gives none back" {
+  var valley = Valley(1)
+  row = grid.columns
+  for cell in row..row + 60 { valley.lay_hedge(cell) }
+  expect valley.hedging == 0 and valley.lay_hedge(row + 60) fails Refusal.no_hedging
+
+  valley.cut_gap(row + 30)
+  valley.run_until(2000)
+  before = copy valley
+  expect valley.lay_hedge(row + 30) fails Refusal.no_hedging
+  expect valley.air.depths[row + 30] > 0 and valley == before
+
+  // Any other refusal comes first, and a cell that's already hedged needs none.
+  expect valley.lay_hedge(valley.trees[0].cell) fails Refusal.no_room
+  expect valley.lay_hedge(4 * row + 33) fails Refusal.no_room
+  expect valley.lay_hedge(row) succeeds
+
+  valley.run_until(day_length - 1)
+  expect valley.hedging == 0
+  valley.step()
+  expect valley.hedging == 60
+}
+
+test "hedging a cell twice uses one length, and what's left over doesn't carry to the next spring" {
+  var valley = Valley(1)
+  for k in 0..20 { valley.lay_hedge(grid.columns + k % 10) }
+  expect valley.hedging == 50
+  valley.tick = day_length - 1
+  valley.step()
+  expect valley.hedging == 60
 }
 
 type Chore = plant(Variety) | fan | clear | cut | hedge
