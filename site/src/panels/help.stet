@@ -17,8 +17,9 @@ pub view Help() {
     </p>
     <p>
       "At dawn, frost shows where the cold lay deepest. Trees that bloom grow taller, and their fruit "
-      "buys saplings. One that's planted after the night waits for next spring to bud. Mown grass "
-      "and plowed earth bear twice as much as the hillsides."
+      "buys saplings. One that's planted after the night, or where tonight's fog has already been above "
+      "its lowest bough, waits for next spring to bud. Mown grass and plowed earth bear twice as much "
+      "as the hillsides."
     </p>
     <p>
       "Scroll or pinch to zoom, and drag to look around. Without a pointer, the arrow keys move your "

@@ -72,6 +72,15 @@ pub type Valley {
     }
   }
 
+  // Nor can it dodge the frost, by adding blossom at a height that the cold has been above tonight.
+  claim every pub method except [step] {
+    every tree in @trees {
+      (old @trees).has(tree) or every bough: Bough {
+        tree.blossom[bough] == 0 or tree.height_of(bough) >= @air.deepest[tree.cell]
+      }
+    }
+  }
+
   // No work hides a loss. Only planting can raise the share of blossom that's alive, and only an
   // untouched sapling joins or leaves the spring's count of trees.
   claim every pub method except [step] {
@@ -289,12 +298,15 @@ fn Valley.has_room_for_tree(self, cell: Cell) -> Bool {
     and neighbors.all(other => grid.distance_squared(other, cell) > elbow_room)
 }
 
-// One that's planted once the night is over hasn't come through it, so it waits for next spring.
+// One that's planted once the night is over, or where tonight's frost has already been above its
+// lowest bough, hasn't come through the cold. So it waits for next spring.
 pub fn Valley.sapling(self, cell: Cell, variety: Variety) -> Tree {
   claim result.cell == cell and result.variety == variety and result.is_fresh()
-  claim result.is_dormant == (@tick >= first_light)
+  claim result.is_dormant == (@tick >= first_light or @air.deepest[cell] > result.height_of(0))
 
-  if @tick < first_light { Tree(cell, variety) } else { Tree.dormant(cell, variety) }
+  in_bud = Tree(cell, variety)
+  is_late = @tick >= first_light or @air.deepest[cell] > in_bud.height_of(0)
+  if is_late { Tree.dormant(cell, variety) } else { in_bud }
 }
 
 pub fn Valley.plant(edit self, cell: Cell, variety: Variety) {

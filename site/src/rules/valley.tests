@@ -196,6 +196,42 @@ test "a sapling that's planted after the frost adds nothing to that morning's ha
   expect valley.trees.last() == Tree(22 * grid.columns + 76, :peach)
 }
 
+test "a late sapling is dormant if the frost has been above its lowest bough, and not otherwise" {
+  var valley = Valley(1)
+  cell = 7 * grid.columns + 75
+  valley.run_until(first_light - calendar.steps_per_second)
+  expect (valley.air.deepest[cell] + 500) / grid.centimeter == 54
+
+  (variety, is_dormant, figures) =
+    each((Variety.peach, true, (58, 65, 562)), (Variety.pear, false, (59, 66, 564)))
+  valley.plant(cell, variety)
+  valley.run_until(calendar.sunrise)
+  harvest = valley.harvest()
+  expect (harvest.survivors, harvest.trees, harvest.baskets) == figures
+  expect valley.trees.last()
+    == if is_dormant { Tree.dormant(cell, variety) } else { Tree(cell, variety) }
+}
+
+// Air that has lain just this deep in a cell, and has then gone. Woodland makes a liter a degree.
+fn frost_of(liters: Int, cell: Cell) -> Air {
+  var air = Air(), land = empty_valley().land
+  land[cell].cover = :wood
+  for _ in 0..liters / 20 { air.form(land, 20) }
+  air.form(land, liters % 20)
+  air.record_frost()
+  air.clear(cell)
+  air
+}
+
+test "it's the frost's record that counts, and one of just the lowest bough's height is no deeper" {
+  (variety, centimeters) = each((Variety.peach, 35), (Variety.apple, 56), (Variety.pear, 77))
+  excess = each(0, 1)
+  var valley = empty_valley()
+  valley.air = frost_of(centimeters * grid.centimeter + excess, 1000)
+  valley.plant(1000, variety)
+  expect valley.air.depths[1000] == 0 and valley.trees[0].is_dormant == (excess > 0)
+}
+
 test "a sapling that's planted in the morning can be dug up again" {
   var valley = empty_valley()
   valley.tick = calendar.sunrise
