@@ -32,6 +32,28 @@ pub fn Plot.chill(self) -> Size {
 
 pub type Land = List<Plot> where it.size == cell_count
 
+pub fn hedges_in(land: Land) -> List<Cell> {
+  claim every cell: Cell { result.has(cell) == land[cell].has_hedge }
+
+  var hedges = List<Cell>()
+  for cell, plot in land {
+    if plot.has_hedge { hedges.push(cell) }
+  }
+
+  hedges
+}
+
+// The same land, with hedges in these cells and no others.
+pub fn with_hedges(land: Land, hedges: [Cell]) -> Land {
+  claim every cell: Cell {
+    result[cell] == Plot { ..land[cell], has_hedge: hedges.has(cell) }
+  }
+
+  claim if is_graded(land) { is_graded(result) }
+
+  List.filled_by(cell_count, cell => Plot { ..land[cell], has_hedge: hedges.has(cell) })
+}
+
 // A bank that stood as high as a hedge would send a mere film of air over it.
 const steepest_step = 150 * centimeter
 

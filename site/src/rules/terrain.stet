@@ -16,7 +16,7 @@ pub const pond_reach: F32 = 0.42
 
 // `homestead` is where the keeper's cottage stands.
 pub type Terrain {
-  seed: Int,
+  pub readonly seed: Int,
   pub readonly hollows: List<Hollow> = [],
   pub readonly homestead: Vec2 = Vec2.zero(),
 }

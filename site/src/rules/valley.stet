@@ -6,8 +6,9 @@ import ./farm
 import ./fans { most_fans }
 import ./flow
 import ./grid { Cell }
-import ./land { Land, Plot, hedge_height, is_graded }
+import ./land { Land, Plot, hedge_height, hedges_in, is_graded, with_hedges }
 import ./shelter { Region, intrusion, is_sheltered }
+import ./snapshot { Snapshot }
 import ./terrain { Terrain }
 import ./tree { Bough, Tree, Variety }
 
@@ -17,7 +18,7 @@ const baskets_per_sapling = 80
 
 // The lengths of hedge that are left to lay this spring. Each fills one cell.
 const hedging_per_spring = 60
-type Hedging = Int where 0 <= it <= hedging_per_spring
+pub type Hedging = Int where 0 <= it <= hedging_per_spring
 
 // `stirring` is worked out from `fans`, and kept because every step needs it. `uprooted` counts the
 // trees that have been dug up and lost this spring.
@@ -37,7 +38,14 @@ pub type Valley {
 }
   claim @fans.size <= most_fans and @stirring == fans.stirring(@fans)
   claim @saplings >= 0
+  claim @year >= 1 and (@best_baskets is none) == (@year == 1)
   claim is_graded(@land)
+
+  // The seed settles all of the land but its hedges, so a save needs no more of it.
+  claim identical(@terrain, Terrain(@terrain.seed))
+  claim every cell, plot in farm.lay_out(@terrain) {
+    @land[cell].ground == plot.ground and @land[cell].cover == plot.cover
+  }
 
   // The frost's record is never less than the air that's there.
   claim every cell: Cell { @air.deepest[cell] >= @air.depths[cell] }
@@ -407,4 +415,53 @@ pub fn Valley.lay_hedge(edit self, cell: Cell) {
   @hedging -= 1
   @air.clear(cell)
   @land[cell].has_hedge = true
+}
+
+// ## Saving
+
+pub fn Valley.snapshot(self) -> Snapshot {
+  Snapshot {
+    seed: @terrain.seed,
+    year: @year,
+    tick: @tick,
+    hedges: hedges_in(@land),
+    fans: @fans,
+    trees: @trees,
+    uprooted: @uprooted,
+    saplings: @saplings,
+    hedging: @hedging,
+    best_baskets: @best_baskets,
+    air: @air,
+  }
+}
+
+// It's none if no valley could be like that.
+pub fn Valley.restore(saved: Snapshot) -> Valley? {
+  terrain = Terrain(saved.seed)
+  land = with_hedges(farm.lay_out(terrain), saved.hedges)
+
+  // These test the type's claims. This can't be proved if one is missing, and nor can
+  // `restores_exactly` if there's one too many.
+  if not saved.has_lawful_counts() or not saved.has_frost_under_its_air() { return none }
+  if land.any(plot => plot.cover == :yard and plot.has_hedge) { return none }
+  if not saved.has_room_for_trees(land) or not saved.has_room_for_fans(land) { return none }
+
+  Valley {
+    terrain,
+    land,
+    air: saved.air,
+    trees: saved.trees,
+    uprooted: saved.uprooted,
+    fans: saved.fans,
+    stirring: fans.stirring(saved.fans),
+    saplings: saved.saplings,
+    hedging: saved.hedging,
+    best_baskets: saved.best_baskets,
+    year: saved.year,
+    tick: saved.tick,
+  }
+}
+
+pub proof fn restores_exactly(valley: Valley) {
+  claim Valley.restore(valley.snapshot()) is some(restored) and identical(restored, valley)
 }
