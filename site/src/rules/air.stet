@@ -1,5 +1,6 @@
 // The valley's cold air, and the ledger that accounts for it. Other modules can only change the air
 // through these methods, so the ledger balances whatever they do.
+import json { Json }
 import ./crossing { is_lawful, through_sides }
 import ./flow { Currents, Depths }
 import ./grid { Cell, cell_count }
@@ -25,6 +26,8 @@ pub type Air {
   // Every liter that has formed is lying in the valley, has mixed away or has drained out.
   claim @formed == @depths.sum() + @mixed + @drained
   claim @mixed >= 0 and @drained >= 0
+
+pub Air is Json
 
 pub fn Air.new() -> Air {
   claim result.formed == 0 and every cell: Cell { result.deepest[cell] == 0 }

@@ -1,4 +1,5 @@
 // A fruit tree, whose blossom grows on three boughs at different heights.
+import json { Json }
 import ./grid { Cell, centimeter, meter }
 
 // The lower a variety blossoms, the more its fruit is worth. `lowest` and `spacing` place a grown
@@ -31,6 +32,8 @@ pub type Tree {
   // No bough fares worse than the one below it.
   claim @blossom[0] <= @blossom[1] <= @blossom[2]
   claim if @is_dormant { @age == 0 and @blossom[2] == 0 }
+
+pub Tree is Json
 
 pub fn Tree.new(cell: Cell, variety: Variety, age: Age = 0) -> Tree { Tree { cell, variety, age } }
 
