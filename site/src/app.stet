@@ -38,11 +38,25 @@ task find_gpu {
   }
 }
 
-// Nothing is saved, so leaving would lose the keeper's work.
-task guard_work {
-  run while game.last_worked is not none
+task report_unreadable_save {
+  run while game.was_save_unreadable
 
-  await router.ask_before_leaving("Leave this valley? Its trees, hedges and fans will be lost.")
+  warn("The save couldn't be read, so the first valley has opened afresh.")
+}
+
+// It isn't said again unless a save has worked in between.
+task report_failed_save {
+  run while game.has_save_failed
+
+  warn("This browser can't save the valley. You can play on, but leaving will lose your work.")
+}
+
+fn warn(text: Str) { toasts.show(text, kind: :warning, duration: 0s) }
+
+task guard_work {
+  run while game.has_save_failed and game.has_unsaved_work
+
+  await router.ask_before_leaving("Leave this valley? Your latest work couldn't be saved.")
 }
 
 task play {

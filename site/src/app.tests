@@ -1,5 +1,6 @@
 import shading { Vec2, direction, vec2 }
 import test_tabs { BrowserTab, css, open_blank_tab, open_tab, wait }
+import ./rules/save { Game }
 import ./rules/tool { Tool }
 import ./rules/valley { Valley }
 import ./scene/walker
@@ -391,19 +392,6 @@ test "the valley is still there after the browser takes its GPU away" {
   expect count_around(tab, open_meadow, 1.1, is_pink) > 3
 }
 
-test "the browser asks before the page is left, once there's work in the valley to lose" {
-  set_time_limit(10m)
-  tab = open_valley()
-  tab.reload()
-  wait(300ms)
-  expect tab.browser_messages().is_empty()
-
-  tab.click("Peach")
-  tap(tab, open_meadow)
-  tab.reload()
-  expect tab.browser_messages() == ["Leave site?"]
-}
-
 // ## The panels
 
 // The liters that have formed, are in the valley, have mixed away and have drained out.
@@ -524,6 +512,162 @@ test "the side view shows a hedge that runs down the valley for longer than the 
   point_at(tab, vec2(92.0, 29.0))
   expect tab.texts(css(".probe p")) == ["A hedge, with 0.00 m of cold air on top"]
   expect tab.count(css(".probe .hedge")) == 21
+}
+
+// ## Saving
+
+fn reload(tab: BrowserTab) {
+  tab.reload()
+  wait(300ms)
+}
+
+fn saved_game(tab: BrowserTab) -> Game {
+  save.read(tab.stored(:local, "valley") else panic("there's no save"))
+    else panic("it's unreadable")
+}
+
+fn hint_for(tab: BrowserTab, label: Str) -> Text {
+  tab.click(label)
+  tab.texts(css(".hint b")).join("")
+}
+
+test "a night that's paused and reloaded is still paused, and has the same morning to the liter" {
+  set_time_limit(40m)
+  tab = open_valley()
+  expect notices(tab).is_empty()
+  wait(21s)
+  tab.click("Pause")
+  before = ledger(tab)
+  reload(tab)
+  wait(1s)
+  expect tab.browser_messages().is_empty() and notices(tab).is_empty()
+  expect tab.attribute("Pause", "aria-pressed") == "true" and ledger(tab) == before
+
+  tab.click("Pause")
+  wait(58s)
+  expect tab.has_text(css(".report"), "That's 562 baskets")
+  expect ledger(tab) == [517_779_360, 0, 247_050_963, 270_728_397]
+}
+
+test "fans in their order, hedges and the move to a new valley are all there after a reload" {
+  set_time_limit(10m)
+  tab = open_valley()
+  tab.click("Fan")
+  for column in [84.0, 76.0, 80.0] { tap(tab, vec2(F32(column), 22.0)) }
+  expect saved_game(tab).valley.fans.size == 3
+  tab.click("Lay hedge")
+  drag_along_row(tab, 1.0, 40.0, 49.0)
+  reload(tab)
+  expect hint_for(tab, "Lay hedge") == "50 lengths left."
+  for column in 40..50 { expect is_hedged(tab, vec2(F32(column), 1.0)) }
+  expect hint_for(tab, "Fan") == "0 spare."
+  tap(tab, vec2(88.0, 22.0))
+  expect saved_game(tab).valley.fans.map(cell => cell - 22 * 104) == [76, 80, 88]
+
+  tab.click("New valley")
+  tab.click("Move")
+  reload(tab)
+  expect hint_for(tab, "Lay hedge") == "60 lengths left."
+  tab.click("Pause")
+  expect saved_game(tab).valley.land == Valley(2).land and tab.browser_messages().is_empty()
+}
+
+test "a running valley's save is never five seconds old, and no time passes while it's closed" {
+  set_time_limit(10m)
+  tab = open_valley()
+  var formed = List<Int>()
+  for second in 0..12 {
+    formed.push(ledger(tab)[0])
+    if second >= 5 {
+      expect saved_game(tab).valley.air.formed >= formed[second - 5]
+    }
+
+    wait(1s)
+  }
+
+  // Hurrying ends a pause, so the save mustn't still have it.
+  tab.click("Pause")
+  tab.click("Hurry")
+  saved = saved_game(tab)
+  tab.close()
+  wait(1h)
+  later = open_valley()
+  later.click("Pause")
+  expect not saved.is_paused and 0 < saved_game(later).valley.tick - saved.valley.tick < 60
+}
+
+test "with two tabs open, neither changes the other's valley, and the last save wins" {
+  set_time_limit(10m)
+  first = open_valley()
+  first.click("Pause")
+  second = open_valley()
+  first.click("Fan")
+  tap(first, open_meadow)
+  second.click("Lay hedge")
+  tap(second, open_meadow)
+
+  // A paused tab saves nothing more, and nor does a click that changes nothing.
+  first.click("Lay hedge")
+  for place in [first_hedge, open_meadow] { tap(first, place) }
+  wait(6s)
+  expect hint_for(first, "Lay hedge") == "60 lengths left." and hint_for(first, "Fan") == "2 spare."
+  expect hint_for(second, "Fan") == "3 spare."
+  reload(first)
+  expect hint_for(first, "Lay hedge") == "59 lengths left." and hint_for(first, "Fan") == "3 spare."
+}
+
+test "with nonsense in the save, or a ledger that's a liter out, the first valley opens afresh" {
+  set_time_limit(10m)
+  tab = open_valley()
+  fresh = ledger(tab)
+  unbalanced = save.write(Valley(2), true).replace(`"formed":0`, `"formed":1`)
+  for text in ["nonsense", unbalanced] {
+    tab.store(:local, "valley", text)
+    reload(tab)
+    expect notices(tab) == ["The save couldn't be read, so the first valley has opened afresh."]
+    expect (ledger(tab)[0] - fresh[0]).abs() < fresh[0] / 20
+    tab.click("Pause")
+    expect saved_game(tab).is_paused and saved_game(tab).valley.land == Valley(1).land
+  }
+
+  reload(tab)
+  expect notices(tab).is_empty()
+}
+
+const cant_save =
+  "This browser can't save the valley. You can play on, but leaving will lose your work."
+
+test "with storage full, play goes on, the page says so once, and the browser asks before leaving" {
+  set_time_limit(10m)
+  tab = open_valley()
+  tab.set_storage_full(true)
+  tap(tab, first_hedge, above: 0.8)
+  expect notices(tab) == [cant_save]
+  tab.click("Lay hedge")
+  expect not is_hedged(tab, first_hedge)
+  tap(tab, open_meadow)
+  wait(5s)
+  expect notices(tab) == [cant_save] and formed_in_a_second(tab) > 0
+  reload(tab)
+  expect tab.browser_messages() == ["Leave site?"]
+}
+
+test "the browser doesn't ask if there's no work to lose, or once a later save has kept it" {
+  set_time_limit(10m)
+  tab = open_valley()
+  tab.set_storage_full(true)
+  tab.click("Pause")
+  expect notices(tab) == [cant_save]
+  reload(tab)
+
+  tab.set_storage_full(true)
+  tab.click("Fan")
+  tap(tab, open_meadow)
+  expect notices(tab) == [cant_save]
+  tab.set_storage_full(false)
+  wait(5s)
+  reload(tab)
+  expect tab.browser_messages().is_empty() and hint_for(tab, "Fan") == "2 spare."
 }
 
 // ## Getting about

@@ -74,10 +74,13 @@ pub fn move(event: PointerEvent) {
 }
 
 pub fn lift(event: PointerEvent) {
-  if @pointers.lift(event) and event.button == 0 { use_tool() }
+  if @pointers.lift(event) and event.button == 0 { use_tool() } else { game.save_work() }
 }
 
-pub fn cancel(event: PointerEvent) { @pointers.cancel(event) }
+pub fn cancel(event: PointerEvent) {
+  @pointers.cancel(event)
+  game.save_work()
+}
 
 // A finger leaves as soon as it's lifted, and the side view should stay where it tapped.
 pub fn leave(event: PointerEvent) {
@@ -117,6 +120,7 @@ fn nudge(across: Int, down: Int) {
 fn use_tool() {
   cell = target() else return
   game.work(@tool, cell) catch refusal { explain(refusal) }
+  game.save_work()
 }
 
 // A stroke just passes over any cell where its tool can't work, but says once if it runs out.
