@@ -1,6 +1,8 @@
 import shading { Vec2, direction, vec2 }
 import test_tabs { BrowserTab, css, open_blank_tab, open_tab, wait }
+import ./rules/calendar { Tick }
 import ./rules/save { Game }
+import ./rules/terrain { place_of }
 import ./rules/tool { Tool }
 import ./rules/valley { Valley }
 import ./scene/walker
@@ -668,6 +670,71 @@ test "the browser doesn't ask if there's no work to lose, or once a later save h
   wait(5s)
   reload(tab)
   expect tab.browser_messages().is_empty() and hint_for(tab, "Fan") == "2 spare."
+}
+
+test "a drag is saved even if the browser cuts it short" {
+  set_time_limit(10m)
+  tab = open_blank_tab()
+  tab.add_gpu()
+  tab.add_touch_screen()
+  tab.resize(800, 450)
+  tab.visit("/")
+  pass_time(tab, 200ms)
+  tab.tap("Pause")
+  tab.tap("Lay hedge")
+  tab.finger_down(css("canvas"), 600.0, 200.0)
+  tab.finger_move(css("canvas"), 660.0, 200.0)
+  tab.cancel_touch()
+  left = saved_game(tab).valley.hedging
+  expect left < 60 and tab.texts(css(".hint b")) == ["{left} lengths left."]
+}
+
+// ## The end of the first night
+
+// The first valley, left alone until this step, and paused there.
+fn open_valley_at(tick: Tick) -> BrowserTab {
+  var valley = Valley(1)
+  while valley.tick < tick { valley.step() }
+  tab = open_valley()
+  tab.store(:local, "valley", save.write(valley, true))
+  reload(tab)
+  tab
+}
+
+fn figures(tab: BrowserTab) -> List<Text> { tab.texts(css(".blossom b, .report h2")) }
+
+test "digging up trees in the morning doesn't improve its figures" {
+  set_time_limit(10m)
+  tab = open_valley_at(calendar.day_length - 60)
+  tab.click("Remove")
+  for tree in saved_game(tab).valley.trees {
+    if not tree.has_survived() { tap(tab, place_of(tree.cell), above: 1.8) }
+  }
+
+  expect saved_game(tab).valley.trees.size == 58
+  expect figures(tab) == ["65%", "58 of 65 trees in bloom"]
+  expect tab.has_text(css(".report"), "That's 562 baskets")
+
+  tap(tab, vec2(30.0, 8.0), above: 1.8)
+  tab.click("Lay hedge")
+  tap(tab, open_meadow)
+  reload(tab)
+  expect figures(tab) == ["64%", "57 of 65 trees in bloom"]
+  expect tab.has_text(css(".report"), "That's 550 baskets")
+  expect hint_for(tab, "Lay hedge") == "59 lengths left."
+
+  tab.click("Pause")
+  wait(1s)
+  expect figures(tab) == ["100%"] and tab.texts(css(".hint b")) == ["60 lengths left."]
+}
+
+test "a peach that's planted in the fog just before first light waits for next spring" {
+  set_time_limit(10m)
+  tab = open_valley_at(calendar.first_light - calendar.steps_per_second)
+  tab.click("Peach")
+  tap(tab, vec2(75.0, 7.0))
+  point_at(tab, vec2(75.0, 7.0), above: 1.8)
+  expect tab.texts(css(".probe p"))[1] == "Peach sapling, which will bud next spring"
 }
 
 // ## Getting about
