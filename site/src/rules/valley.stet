@@ -375,7 +375,15 @@ pub fn Valley.clear(edit self, cell: Cell) {
 
   position = @trees.find_where(tree => tree.cell == cell) else fail Refusal.nothing_to_clear
   if @trees.remove(position).is_fresh() { @saplings += 1 } else { @uprooted += 1 }
-  proof whole_tree_raises_share(@trees.sum(tree => tree.living_blossom()), @harvest().trees)
+
+  // Either a whole tree has left the figures, or the count is the same and no blossom was gained.
+  spec dug = (old @trees)[position]
+  spec living = @trees.sum(tree => tree.living_blossom())
+  prove (old @trees).sum(tree => tree.living_blossom()) == living + dug.living_blossom()
+  proof whole_tree_raises_share(living, @harvest().trees)
+  prove @harvest().percent <= old @harvest().percent by {
+    cases dug.is_fresh() and not dug.is_dormant
+  }
 }
 
 // Opens a gap about three cells wide.
