@@ -37,7 +37,7 @@ main > footer {
 }
 
 .hint { margin: 0 0.5rem; padding: 0.1rem 0.7rem; border-radius: 1rem; background: #0b132999; text-align: center; }
-.hint b { color: var(--lantern); font-weight: 600; }
+.hint b { color: var(--lantern); font-weight: 600; white-space: nowrap; }
 .tools { display: flex; gap: 2px; padding: 4px; pointer-events: auto; }
 .tools button { color: var(--ink); }
 .tools button[aria-pressed="true"] { background: #ffcf8026; box-shadow: inset 0 0 0 1px var(--lantern); }
