@@ -74,6 +74,7 @@ fn has_hedge_at(terrain: Terrain, at: Vec2) -> Bool {
 pub fn lay_out(terrain: Terrain) -> Land {
   claim is_graded(result)
   claim every plot in result { not (plot.cover == :yard and plot.has_hedge) }
+  claim every plot in result { not plot.is_young }
 
   rough = List.filled_by(cell_count, cell => {
     at = place_of(cell)

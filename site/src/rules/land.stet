@@ -19,7 +19,9 @@ pub const hedge_height = 200 * centimeter
 // How high the ground is above the valley's mouth.
 pub type Height = Int where 0 <= it <= 100 * meter
 
-pub data Plot { ground: Height, cover: Cover, has_hedge: Bool = false }
+// A hedge is young from when it's laid until the next spring begins, and then it's grown.
+pub data Plot { ground: Height, cover: Cover, has_hedge: Bool = false, is_young: Bool = false }
+  where has_hedge or not is_young
 
 // What the air rests on. A hedge is solid, so there that's the top of the hedge.
 pub fn Plot.floor(self) -> Int {
@@ -43,15 +45,33 @@ pub fn hedges_in(land: Land) -> List<Cell> {
   hedges
 }
 
-// The same land, with hedges in these cells and no others.
-pub fn with_hedges(land: Land, hedges: [Cell]) -> Land {
+pub fn young_hedges_in(land: Land) -> List<Cell> {
+  claim every cell: Cell { result.has(cell) == land[cell].is_young }
+
+  hedges_in(land).filter(cell => land[cell].is_young)
+}
+
+// The same land, with hedges in these cells and no others. `young` says which of them are young.
+pub fn with_hedges(land: Land, hedges: [Cell], young: [Cell]) -> Land {
+  require young.all(cell => hedges.has(cell))
   claim every cell: Cell {
-    result[cell] == Plot { ..land[cell], has_hedge: hedges.has(cell) }
+    result[cell] == Plot { ..land[cell], has_hedge: hedges.has(cell), is_young: young.has(cell) }
   }
 
   claim if is_graded(land) { is_graded(result) }
 
-  List.filled_by(cell_count, cell => Plot { ..land[cell], has_hedge: hedges.has(cell) })
+  List.filled_by(
+    cell_count,
+    cell => Plot { ..land[cell], has_hedge: hedges.has(cell), is_young: young.has(cell) },
+  )
+}
+
+// The same land as the next spring will find it, with all its hedges grown.
+pub fn grown(land: Land) -> Land {
+  claim every cell: Cell { result[cell] == Plot { ..land[cell], is_young: false } }
+  claim if is_graded(land) { is_graded(result) }
+
+  land.map(plot => Plot { ..plot, is_young: false })
 }
 
 // A bank that stood as high as a hedge would send a mere film of air over it.

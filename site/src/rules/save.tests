@@ -1,6 +1,8 @@
+import codec
+import sha256
 import ./calendar { day_length, first_light }
-import ./grid { cell_count }
-import ./land { Cover }
+import ./grid { cell_count, columns }
+import ./land { Cover, grown, young_hedges_in }
 import ./snapshot { tended_valley }
 
 fn reopened(valley: Valley) -> Valley {
@@ -36,6 +38,34 @@ test "reopening a valley brings no more hedging" {
   }
 
   expect valley.lay_hedge(60) fails :no_hedging
+}
+
+// The first valley on its second morning, with a new hedge down column 67.
+pub fn newly_hedged_valley() -> Valley {
+  var valley = Valley(1)
+  for _ in 0..day_length + calendar.sunrise { valley.step() }
+  for row in 6..=19 { valley.lay_hedge(row * columns + 67) }
+  valley
+}
+
+// What was saved for that valley, paused, before there was wind. The text is too long to keep here,
+// so it's made again, and compared with the hash of what that program wrote.
+pub fn save_from_before_wind(valley: Valley) -> Text {
+  young = json.encode(young_hedges_in(valley.land))
+  text = write(valley, true).replace(`"young_hedges":` + "{young},", "")
+  expect codec.hex(sha256.sha256(text.bytes))
+    == "a49e70079150c520219fece56065540590c27aaab6bb9f7001c3d33a8628d2f8"
+  text
+}
+
+test "young hedges are reopened young, and a save from before there was wind has only grown ones" {
+  set_time_limit(2m)
+  valley = newly_hedged_valley()
+  expect young_hedges_in(reopened(valley).land) == List.filled_by(14, k => (6 + k) * columns + 67)
+
+  game = read(save_from_before_wind(valley)) else panic("it should be readable")
+  expect game.is_paused and game.valley.land == grown(valley.land)
+  expect game.valley.snapshot() == Snapshot { ..valley.snapshot(), young_hedges: [] }
 }
 
 test "no night makes too much air to be saved, whatever covers the valley" {

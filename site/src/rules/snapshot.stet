@@ -7,11 +7,13 @@ import ./land { Land }
 import ./tree { Tree }
 import ./valley { Hedging }
 
+// `young_hedges` are also in `hedges`. A save from before there was wind has none.
 pub data Snapshot {
   seed: Int,
   year: Int,
   tick: Tick,
   hedges: List<Cell>,
+  young_hedges: List<Cell> = [],
   fans: List<Cell>,
   trees: List<Tree>,
   uprooted: Size,

@@ -22,6 +22,7 @@ pub fn tended_valley() -> Valley {
 }
 
 test "a valley is restored from its snapshot, and goes on as it would have" {
+  set_time_limit(2m)
   var valley = tended_valley()
   expect valley.trees.any(tree => tree.is_dormant) and valley.harvest().percent < 100
 
@@ -46,6 +47,9 @@ test "a snapshot is refused if anything stands where it can't" {
   expect not is_refused(it => it.fans = [open_meadow, wood, 0])
   expect not is_refused(it => it.hedges.push(brook))
   expect not is_refused(it => it.trees.push(Tree(open_meadow, :pear)))
+
+  expect not is_refused(it => it.young_hedges.push(first_hedge))
+  expect is_refused(it => it.young_hedges.push(open_meadow))
 
   expect is_refused(it => it.fans = [0, 1, 2, 3])
   for cell in [0, cottage, brook, first_hedge, tree.cell] {

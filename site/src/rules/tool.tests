@@ -48,7 +48,7 @@ test "neither a hedge nor a fan can stand in the cottage, or anywhere in its yar
 
 // ## A plain model of the tools
 
-type Kind = hedge | fan | sapling(Variety) | grown(Variety)
+type Kind = hedge(is_young: Bool) | fan | sapling(Variety) | grown(Variety)
 data Thing { cell: Cell, kind: Kind }
 
 // Things are listed in the order that they were put there.
@@ -57,7 +57,7 @@ data Model { things: List<Thing>, saplings: Int, hedging: Int }
 fn Model.of(valley: Valley) -> Model {
   var things = List<Thing>()
   for cell, plot in valley.land {
-    if plot.has_hedge { things.push(Thing { cell, kind: :hedge }) }
+    if plot.has_hedge { things.push(Thing { cell, kind: :hedge(plot.is_young) }) }
   }
 
   for cell in valley.fans { things.push(Thing { cell, kind: :fan }) }
@@ -79,7 +79,7 @@ fn Thing.is_near(self, cell: Cell, each_way: Int, in_all: Int) -> Bool {
 fn Model.plant(edit self, cell: Cell, cover: Cover, variety: Variety) -> Refusal? {
   if cover is :wood | :yard | :water { return :no_soil }
   for thing in @things {
-    if thing.cell == cell or (thing.kind != :hedge and thing.is_near(cell, 2, 3)) {
+    if thing.cell == cell or (thing.kind is not :hedge(_) and thing.is_near(cell, 2, 3)) {
       return :no_room
     }
   }
@@ -95,17 +95,17 @@ fn Model.apply(edit self, tool: Tool, cell: Cell, cover: Cover) -> Refusal? {
   match tool {
     :cut => {
       before = @things.size
-      @things.retain(thing => thing.kind != :hedge or not thing.is_near(cell, 1, 2))
+      @things.retain(thing => thing.kind is not :hedge(_) or not thing.is_near(cell, 1, 2))
       if @things.size == before { return :no_hedge }
     }
     :hedge => {
       if cover == :yard { return :no_room }
       if here is some(kind) {
-        return if kind == :hedge { none } else { :no_room }
+        return if kind is :hedge(_) { none } else { :no_room }
       }
 
       if @hedging == 0 { return :no_hedging }
-      @things.push(Thing { cell, kind: :hedge })
+      @things.push(Thing { cell, kind: :hedge(is_young: true) })
       @hedging -= 1
     }
     :fan => {
@@ -119,7 +119,7 @@ fn Model.apply(edit self, tool: Tool, cell: Cell, cover: Cover) -> Refusal? {
     :apple => return @plant(cell, cover, :apple)
     :pear => return @plant(cell, cover, :pear)
     :clear => {
-      if here is none | some(:hedge) { return :nothing_to_clear }
+      if here is none | some(:hedge(_)) { return :nothing_to_clear }
       if here is some(:sapling(_)) { @saplings += 1 }
       @things.retain(thing => thing.cell != cell)
     }

@@ -6,7 +6,9 @@ import ./farm
 import ./fans { most_fans }
 import ./flow
 import ./grid { Cell }
-import ./land { Land, Plot, hedge_height, hedges_in, is_graded, with_hedges }
+import ./land {
+  Land, Plot, grown, hedge_height, hedges_in, is_graded, with_hedges, young_hedges_in,
+}
 import ./shelter { Region, intrusion, is_sheltered }
 import ./snapshot { Snapshot }
 import ./terrain { Terrain }
@@ -99,6 +101,13 @@ pub type Valley {
   // Each cell that becomes a hedge uses one length, and no work gives any back.
   claim every pub method except [step] { @hedging == old @hedging - hedges_laid(old @land, @land) }
 
+  // No work makes a grown hedge, so each one has stood since the spring began.
+  claim every pub method except [step] {
+    every cell, plot in @land {
+      plot.is_young or not plot.has_hedge or plot == (old @land)[cell]
+    }
+  }
+
 spec fn hedges_laid(before: Land, after: Land) -> Int {
   range_list(0, grid.cell_count).count(cell => after[cell].has_hedge and not before[cell].has_hedge)
 }
@@ -131,7 +140,7 @@ pub spec fn spares_air(before: Valley, after: Valley) -> Bool {
 
 pub fn Valley.new(seed: Int) -> Valley {
   claim result.air.formed == 0 and every cell: Cell { result.air.deepest[cell] == 0 }
-  claim result.hedging == 60
+  claim result.hedging == 60 and every plot in result.land { not plot.is_young }
 
   terrain = Terrain(seed)
   land = farm.lay_out(terrain)
@@ -146,7 +155,8 @@ pub fn Valley.phase(self) -> Phase { calendar.phase_at(@tick) }
 pub fn Valley.step(edit self) {
   spec was = old self
   spec is_new_spring = was.tick == day_length - 1
-  claim @land == was.land and @fans == was.fans and @trees.size == was.trees.size
+  claim @land == if is_new_spring { grown(was.land) } else { was.land }
+  claim @fans == was.fans and @trees.size == was.trees.size
 
   // A new spring opens a new ledger and a new record of frost with whatever air is left.
   claim if is_new_spring {
@@ -251,6 +261,7 @@ fn Valley.begin_next_spring(edit self) {
   @saplings += harvest.saplings()
   @best_baskets = max(harvest.baskets, @best_baskets else 0)
   @trees = @trees.map(tree => tree.next_spring())
+  @land = grown(@land)
   (@uprooted, @hedging) = (0, hedging_per_spring)
   @air.begin_night()
   (@year, @tick) = (@year + 1, 0)
@@ -392,13 +403,14 @@ pub fn Valley.cut_gap(edit self, around: Cell) {
   claim identical(self, Valley { ..old self, land: @land })
   claim every cell, plot in old @land {
     is_in_reach = grid.distance_squared(cell, around) <= shears_reach
-    @land[cell] == Plot { ..plot, has_hedge: plot.has_hedge and not is_in_reach }
+    @land[cell] == if is_in_reach { Plot { ground: plot.ground, cover: plot.cover } } else { plot }
   }
 
   var has_cut = false
   for cell, edit plot in @land {
     if plot.has_hedge and grid.distance_squared(cell, around) <= shears_reach {
-      (plot.has_hedge, has_cut) = (false, true)
+      plot = Plot { ..plot, has_hedge: false, is_young: false }
+      has_cut = true
     }
   }
 
@@ -414,7 +426,8 @@ pub fn Valley.lay_hedge(edit self, cell: Cell) {
   claim if fails { identical(self, old self) }
   claim identical(self, Valley { ..old self, land: @land, air: @air, hedging: @hedging })
   claim every other, plot in old @land {
-    @land[other] == Plot { ..plot, has_hedge: plot.has_hedge or (succeeds and other == cell) }
+    is_laid = succeeds and other == cell and not plot.has_hedge
+    @land[other] == if is_laid { Plot { ..plot, has_hedge: true, is_young: true } } else { plot }
   }
 
   if @land[cell].has_hedge { return }
@@ -422,7 +435,7 @@ pub fn Valley.lay_hedge(edit self, cell: Cell) {
   if @hedging == 0 { fail Refusal.no_hedging }
   @hedging -= 1
   @air.clear(cell)
-  @land[cell].has_hedge = true
+  @land[cell] = Plot { ..@land[cell], has_hedge: true, is_young: true }
 }
 
 // ## Saving
@@ -433,6 +446,7 @@ pub fn Valley.snapshot(self) -> Snapshot {
     year: @year,
     tick: @tick,
     hedges: hedges_in(@land),
+    young_hedges: young_hedges_in(@land),
     fans: @fans,
     trees: @trees,
     uprooted: @uprooted,
@@ -445,8 +459,9 @@ pub fn Valley.snapshot(self) -> Snapshot {
 
 // It's none if no valley could be like that.
 pub fn Valley.restore(saved: Snapshot) -> Valley? {
+  if not saved.young_hedges.all(cell => saved.hedges.has(cell)) { return none }
   terrain = Terrain(saved.seed)
-  land = with_hedges(farm.lay_out(terrain), saved.hedges)
+  land = with_hedges(farm.lay_out(terrain), saved.hedges, saved.young_hedges)
 
   // These test the type's claims. This can't be proved if one is missing, and nor can
   // `restores_exactly` if there's one too many.

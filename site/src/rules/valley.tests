@@ -340,6 +340,23 @@ test "hedging a cell twice uses one length, and what's left over doesn't carry t
   expect valley.hedging == 60
 }
 
+test "a hedge that's laid is young until the next spring, even where a grown one was just cut" {
+  var valley = Valley(1)
+  (open, hedged) = (grid.columns + 50, 35 * grid.columns + 39)
+  valley.tick = each(0, first_light, day_length - 1)
+  for cell in [open, open, hedged] { valley.lay_hedge(cell) }
+  expect young_hedges_in(valley.land) == [open]
+
+  valley.cut_gap(open)
+  valley.cut_gap(hedged)
+  valley.lay_hedge(hedged)
+  valley.run_until(day_length - 1)
+  expect young_hedges_in(valley.land) == [hedged]
+
+  valley.step()
+  expect young_hedges_in(valley.land).is_empty() and valley.land[hedged].has_hedge
+}
+
 type Chore = plant(Variety) | fan | clear | cut | hedge
 
 // The work is kept to a small patch, so that the chores get in each other's way.
