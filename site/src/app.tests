@@ -5,6 +5,7 @@ import ./rules/save { Game }
 import ./rules/terrain { place_of }
 import ./rules/tool { Tool }
 import ./rules/valley { Valley }
+import ./rules/wind { run_to }
 import ./scene/walker
 import ./viewer {
   brightness, color_of, count_around, is_icy, is_lamplit, is_leafy, is_pink, open_valley, pass_time,
@@ -133,9 +134,9 @@ test "morning shows white frost where the fog lay, and blossom where it didn't r
   expect tab.texts(css(".forecast")) == ["Spring 2 · Light frost, −2 °C"]
   expect tab.count(css(".report")) == 0 and brightness(color_of(tab, hollow)) < 130
 
-  // The second frost is lighter than the first.
+  // The second frost is lighter than the first, but the wind takes more than that saves.
   pass_time(tab, 80s)
-  expect tab.is_visible("It's your best harvest yet.")
+  expect tab.is_visible("Your best was 562.")
 }
 
 test "the cottage's windows are lit, and there are sheep on the hill" {
@@ -691,14 +692,18 @@ test "a drag is saved even if the browser cuts it short" {
 
 // ## The end of the first night
 
-// The first valley, left alone until this step, and paused there.
-fn open_valley_at(tick: Tick) -> BrowserTab {
-  var valley = Valley(1)
-  while valley.tick < tick { valley.step() }
+fn open_save(text: Str) -> BrowserTab {
   tab = open_valley()
-  tab.store(:local, "valley", save.write(valley, true))
+  tab.store(:local, "valley", text)
   reload(tab)
   tab
+}
+
+// The first valley, left alone until this step, and paused there.
+fn open_valley_at(tick: Tick, year: Int = 1) -> BrowserTab {
+  var valley = Valley(1)
+  run_to(edit valley, year, tick: tick)
+  open_save(save.write(valley, true))
 }
 
 fn figures(tab: BrowserTab) -> List<Text> { tab.texts(css(".blossom b, .report h2")) }
@@ -735,6 +740,19 @@ test "a peach that's planted in the fog just before first light waits for next s
   tap(tab, vec2(75.0, 7.0))
   point_at(tab, vec2(75.0, 7.0), above: 1.8)
   expect tab.texts(css(".probe p"))[1] == "Peach sapling, which will bud next spring"
+}
+
+// ## The morning wind
+
+test "three gaps make the second harvest the best yet, despite the wind" {
+  set_time_limit(10m)
+  var valley = Valley(1)
+  run_to(edit valley, 1)
+  for (column, row) in [(47, 18), (55, 32), (60, 44)] { valley.cut_gap(row * 104 + column) }
+  run_to(edit valley, 2)
+  tab = open_save(save.write(valley, true))
+  expect tab.has_text(css(".report"), "That's 578 baskets")
+  expect tab.is_visible("It's your best harvest yet.")
 }
 
 // ## Getting about

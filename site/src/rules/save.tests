@@ -66,6 +66,7 @@ test "young hedges are reopened young, and a save from before there was wind has
   game = read(save_from_before_wind(valley)) else panic("it should be readable")
   expect game.is_paused and game.valley.land == grown(valley.land)
   expect game.valley.snapshot() == Snapshot { ..valley.snapshot(), young_hedges: [] }
+  expect game.valley.harvest().baskets == 522 and reopened(valley).harvest().baskets == 483
 }
 
 test "no night makes too much air to be saved, whatever covers the valley" {

@@ -13,6 +13,7 @@ import ./shelter { Region, intrusion, is_sheltered }
 import ./snapshot { Snapshot }
 import ./terrain { Terrain }
 import ./tree { Bough, Tree, Variety }
+import ./wind { Shelter, Wind, lane_count, wind_in }
 
 // The keeper starts with this many saplings, and earns one for every so many baskets of fruit.
 const first_saplings = 8
@@ -150,6 +151,10 @@ pub fn Valley.new(seed: Int) -> Valley {
 
 pub fn Valley.weather(self) -> Weather { calendar.weather_in(@year) }
 
+pub fn Valley.wind(self) -> Wind { wind_in(@year) }
+
+pub fn Valley.shelter(self, cell: Cell) -> Shelter { @wind().shelter(@land, cell) }
+
 pub fn Valley.phase(self) -> Phase { calendar.phase_at(@tick) }
 
 pub fn Valley.step(edit self) {
@@ -270,21 +275,32 @@ fn Valley.begin_next_spring(edit self) {
 // ## The harvest
 
 // How the trees that budded this spring stand. `percent` is the share of their blossom that's
-// still alive. One that has been dug up counts as having lost it all.
-pub data Harvest { trees: Int, survivors: Int, percent: Int, baskets: Int }
+// still alive. One that has been dug up counts as having lost it all. `baskets` is what's left once
+// the wind has taken its `wind_cost`.
+pub data Harvest { trees: Int, survivors: Int, percent: Int, baskets: Int, wind_cost: Int = 0 }
 
 pub fn Harvest.saplings(self) -> Int { @baskets / baskets_per_sapling }
 
 pub fn Valley.harvest(self) -> Harvest {
   trees = @trees.count(tree => not tree.is_dormant) + @uprooted
   budded = trees * tree.bough_count * tree.full_blossom
+  baskets = @trees.sum(tree => @baskets_of(tree))
   Harvest {
     trees,
     survivors: @trees.count(tree => tree.has_survived()),
     percent: @trees.sum(tree => tree.living_blossom()) * 100 / max(budded, 1),
-    baskets: @trees.sum(tree => tree.baskets() * @land[tree.cell].cover.soil),
+    baskets,
+    wind_cost: @trees.sum(tree => @baskets_in_a_calm(tree)) - baskets,
   }
 }
+
+// What a tree would bear as things stand. It loses a tenth for each open lane.
+pub fn Valley.baskets_of(self, tree: Tree) -> Int {
+  whole = @baskets_in_a_calm(tree)
+  whole - whole * (lane_count - @shelter(tree.cell)) / 10
+}
+
+fn Valley.baskets_in_a_calm(self, tree: Tree) -> Int { tree.baskets() * @land[tree.cell].cover.soil }
 
 // The share that's alive is no lower with one more tree in full blossom.
 proof fn whole_tree_raises_share(living: Int, trees: Int) {

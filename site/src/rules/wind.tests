@@ -1,6 +1,9 @@
 import random
+import ./calendar { Tick, day_length }
 import ./grid { cell_count, columns, rows }
-import ./land { Cover }
+import ./land { Cover, hedges_in }
+import ./save
+import ./tree { Tree }
 import ./valley { Valley }
 
 test "the first spring is calm, and then the wind goes round from the west, over and over" {
@@ -84,4 +87,120 @@ test "shelter agrees with a search of the whole valley, up to its edges and corn
       }
     }
   }
+}
+
+// ## What the wind costs
+
+// It stops at the spring's last step, unless it's given an earlier one.
+pub fn run_to(edit valley: Valley, year: Int, tick: Tick = day_length - 1) {
+  while (valley.year, valley.tick) != (year, tick) { valley.step() }
+}
+
+fn morning_of(year: Int) -> Valley {
+  var valley = Valley(1)
+  run_to(edit valley, year)
+  valley
+}
+
+// The percentage of blossom that's alive, the baskets, and what the wind cost.
+fn figures(valley: Valley) -> (Int, Int, Int) {
+  harvest = valley.harvest()
+  (harvest.percent, harvest.baskets, harvest.wind_cost)
+}
+
+fn tree_at(valley: Valley, column: Int, row: Int) -> Tree {
+  valley.trees.first_where(tree => tree.cell == at(column, row)) else panic("there's no tree")
+}
+
+// The shelter of the tree that's there, and its baskets.
+fn crop_at(valley: Valley, column: Int, row: Int) -> (Int, Int) {
+  (valley.shelter(at(column, row)), valley.baskets_of(tree_at(valley, column, row)))
+}
+
+// The last figures are from the program as it was before there was wind: the liters that formed,
+// those that mixed away, the sum of the frost's record, and the living blossom.
+test "left alone for six springs, the first valley loses fruit to the wind, and nothing else" {
+  set_time_limit(5m)
+  var valley = Valley(1)
+  for k, (wind, expected, night) in [
+    (Wind.calm, (65, 562, 0), (517_779_360, 247_050_963, 192_414_722, 12_836_086)),
+    (Wind.west, (77, 483, 219), (341_010_600, 219_310_101, 152_320_250, 15_049_857)),
+    (Wind.south, (55, 378, 72), (871_316_880, 291_400_402, 252_095_650, 10_781_341)),
+    (Wind.east, (76, 440, 260), (694_548_120, 475_239_643, 153_040_125, 14_870_688)),
+    (Wind.north, (65, 470, 92), (517_779_360, 247_050_963, 192_414_722, 12_836_086)),
+    (Wind.west, (55, 311, 139), (871_316_880, 291_400_402, 252_095_650, 10_781_341)),
+  ] {
+    run_to(edit valley, k + 1)
+    expect valley.wind() == wind and figures(valley) == expected
+    blossom = valley.trees.sum(tree => tree.living_blossom())
+    expect (valley.air.formed, valley.air.mixed, valley.air.deepest.sum(), blossom) == night
+    if valley.year == 3 {
+      expect valley.saplings == 8 + 7 + 6 and valley.best_baskets == 562
+    }
+  }
+}
+
+test "a tree loses a tenth of its baskets for each open lane, and the whole loss is rounded down" {
+  set_time_limit(2m)
+  valley = morning_of(2)
+  peaches = [(45, 35), (75, 17), (72, 32), (78, 8)]
+  expect peaches.all(((column, row)) => tree_at(valley, column, row).baskets() * 2 == 24)
+  expect peaches.map(((column, row)) => crop_at(valley, column, row))
+    == [(5, 24), (3, 20), (2, 17), (0, 12)]
+  expect crop_at(valley, 36, 26) == (4, 6)
+}
+
+test "a hedge shelters only if it was laid before the spring began, but dams the cold either way" {
+  set_time_limit(2m)
+  var early = morning_of(1), late = copy early
+  late.step()
+  for row in 6..=19 {
+    early.lay_hedge(at(67, row))
+    late.lay_hedge(at(67, row))
+  }
+
+  run_to(edit early, 2)
+  run_to(edit late, 2)
+  expect early.harvest().baskets == 522 and crop_at(early, 78, 8) == (5, 24)
+  expect late.harvest().baskets == 483 and crop_at(late, 78, 8) == (0, 12)
+  expect (late.air.formed, late.air.mixed, late.air.drained)
+    == (340_099_200, 218_576_396, 121_522_804)
+  expect early.air == late.air and early.trees == late.trees
+}
+
+test "cutting takes shelter at once, and neither laying the hedge again nor a reload restores it" {
+  set_time_limit(2m)
+  var valley = morning_of(2)
+  three = [at(38, 34), at(39, 35), at(40, 36)]
+  for cell in three { valley.lay_hedge(cell) }
+  expect valley.harvest().baskets == 483 and valley.hedging == 60
+
+  valley.cut_gap(at(39, 35))
+  expect valley.harvest().baskets == 466 and crop_at(valley, 45, 35) == (2, 17)
+
+  for cell in three { valley.lay_hedge(cell) }
+  valley = (save.read(save.write(valley, true)) else panic("it should be readable")).valley
+  expect land.young_hedges_in(valley.land) == three
+  expect valley.harvest().baskets == 466 and valley.hedging == 57
+
+  run_to(edit valley, 3)
+  expect valley.saplings == 8 + 7 + 5 and valley.harvest().baskets == 378
+}
+
+test "cutting every hedge saves the most blossom, but three gaps bear the most fruit" {
+  set_time_limit(2m)
+  var valley = morning_of(1)
+  gaps: List<Cell> = [at(47, 18), at(55, 32), at(60, 44)]
+  (cuts, expected, best) =
+    each((hedges_in(valley.land), (90, 440, 440), 562), (gaps, (88, 578, 276), 578))
+
+  for cell in cuts {
+    valley.cut_gap(cell) catch :no_hedge {}
+  }
+
+  expect valley.harvest().baskets == 562
+  run_to(edit valley, 2)
+  expect figures(valley) == expected
+  valley.step()
+  expect valley.best_baskets == best
 }
