@@ -52,7 +52,7 @@ main > footer {
 
 .almanac { left: 0.7rem; width: 17rem; }
 .almanac h1 { font-size: 1.25rem; font-weight: 500; }
-.forecast, .report p { color: var(--faint-ink); }
+.forecast, .winds, .report p { color: var(--faint-ink); }
 .night { display: flex; align-items: center; gap: 0.45rem; margin: 0.2rem 0; color: var(--faint-ink); }
 .night progress { flex: 1; min-width: 0; height: 4px; }
 .blossom b { color: var(--blossom); font-size: 1.15rem; font-variant-numeric: tabular-nums; }

@@ -1,7 +1,7 @@
 import shading { Vec2, direction, vec2 }
 import test_tabs { BrowserTab, css, open_blank_tab, open_tab, wait }
 import ./rules/calendar { Tick }
-import ./rules/save { Game }
+import ./rules/save { Game, newly_hedged_valley, save_from_before_wind }
 import ./rules/terrain { place_of }
 import ./rules/tool { Tool }
 import ./rules/valley { Valley }
@@ -132,6 +132,7 @@ test "morning shows white frost where the fog lay, and blossom where it didn't r
   pass_time(tab, 12s)
   expect tab.texts(css(".probe p"))[1] == "Peach blossom at 0.3 to 1.0 m, 100% alive"
   expect tab.texts(css(".forecast")) == ["Spring 2 · Light frost, −2 °C"]
+  expect tab.texts(css(".winds")) == ["West wind · South wind next spring"]
   expect tab.count(css(".report")) == 0 and brightness(color_of(tab, hollow)) < 130
 
   // The second frost is lighter than the first, but the wind takes more than that saves.
@@ -167,6 +168,7 @@ test "wisps of mist streak a slope that the cold air is running down" {
 
 const first_hedge = vec2(46.0, 18.0)
 const open_meadow = vec2(76.0, 22.0)
+const in_a_calm = "Sheltered in 5 of 5 lanes"
 
 test "a click cuts a gap in a hedge, and the fog runs through it" {
   set_time_limit(10m)
@@ -205,7 +207,7 @@ test "a quick drag that ends in the sky lays a hedge all the way up to the ridge
   tab.pointer_up()
   for row in [22, 11, 0] {
     point_at(tab, vec2(90.0, F32(row)))
-    expect tab.has_text(css(".probe"), "A hedge")
+    expect tab.has_text(css(".probe"), "A young hedge")
   }
 }
 
@@ -239,7 +241,8 @@ test "a drag keeps the tool that it began with, whichever is chosen meanwhile" {
 
     tab.click("Lay hedge")
     point_at(tab, start + vec2(7.0, 0.0))
-    expect tab.texts(css(".probe p")) == ["A hedge, with 0.00 m of cold air on top"]
+    expect tab.texts(css(".probe p"))
+      == ["A young hedge, with 0.00 m of cold air on top", in_a_calm]
   }
 }
 
@@ -252,7 +255,7 @@ fn drag_along_row(tab: BrowserTab, row: F32, from: F32, to: F32) {
 
 fn is_hedged(tab: BrowserTab, place: Vec2) -> Bool {
   point_at(tab, place)
-  tab.has_text(css(".probe"), "A hedge")
+  tab.has_text(css(".probe"), " hedge, with ")
 }
 
 fn notices(tab: BrowserTab) -> List<Text> {
@@ -415,6 +418,7 @@ test "the ledger on the page adds up to the liter" {
   set_time_limit(10m)
   tab = open_valley()
   expect tab.texts(css(".forecast")) == ["Spring 1 · Keen frost, −3 °C"]
+  expect tab.texts(css(".winds")) == ["Calm · West wind next spring"]
   expect tab.texts(css(".ledger dt"))
     == ["Cold air formed", "In the valley", "Mixed away", "Drained out"]
   for _ in 0..3 {
@@ -494,11 +498,13 @@ test "the side view tells how deep the cold air is, and how high a tree's blosso
   expect tab.texts(css(".probe p")) == [
     "Mown grass, under {depth.to_fixed(2)} m of cold air",
     "Peach blossom at 0.5 to 1.4 m, 95% alive",
+    "As things stand, it bears 22 baskets",
+    in_a_calm,
   ]
   expect tab.count(css(".probe .flowers")) == 3
 
   point_at(tab, first_hedge, above: 0.8)
-  expect tab.texts(css(".probe p")) == ["A hedge, with 0.00 m of cold air on top"]
+  expect tab.texts(css(".probe p")) == ["A hedge, with 0.00 m of cold air on top", in_a_calm]
   expect tab.count(css(".probe .hedge")) == 1
 }
 
@@ -513,7 +519,7 @@ test "the side view shows a hedge that runs down the valley for longer than the 
   tab.pointer_up()
 
   point_at(tab, vec2(92.0, 29.0))
-  expect tab.texts(css(".probe p")) == ["A hedge, with 0.00 m of cold air on top"]
+  expect tab.texts(css(".probe p")) == ["A young hedge, with 0.00 m of cold air on top", in_a_calm]
   expect tab.count(css(".probe .hedge")) == 21
 }
 
@@ -753,6 +759,87 @@ test "three gaps make the second harvest the best yet, despite the wind" {
   tab = open_save(save.write(valley, true))
   expect tab.has_text(css(".report"), "That's 578 baskets")
   expect tab.is_visible("It's your best harvest yet.")
+}
+
+fn crop_of(tab: BrowserTab, tree: Vec2) -> List<Text> {
+  point_at(tab, tree, above: 1.8)
+  tab.texts(css(".probe .shelter, .probe .crop"))
+}
+
+fn bearing(baskets: Int, shelter: Int) -> List<Text> {
+  ["As things stand, it bears {baskets} baskets", "Sheltered in {shelter} of 5 lanes"]
+}
+
+test "the second morning's report gives the wind's cost, and the side views add up to its harvest" {
+  set_time_limit(20m)
+  tab = open_valley_at(calendar.day_length - 60, year: 2)
+  expect tab.texts(css(".winds, .report p")) == [
+    "West wind · South wind next spring",
+    "That's 483 baskets of fruit, which will buy 6 saplings.",
+    "The wind cost 219 baskets.",
+    "Your best was 562.",
+    "Next spring: hard frost, −5 °C.",
+  ]
+
+  expect [vec2(45, 35), vec2(75, 17), vec2(72, 32), vec2(78, 8), vec2(36, 26)].map(
+    tree => crop_of(tab, tree)
+  ) == [bearing(24, 5), bearing(20, 3), bearing(17, 2), bearing(12, 0), bearing(6, 4)]
+
+  // A dormant sapling bears nothing, and says so.
+  tab.click("Peach")
+  tap(tab, open_meadow)
+  var baskets = 0
+  for tree in saved_game(tab).valley.trees {
+    words = crop_of(tab, place_of(tree.cell))[0].words().list()
+    baskets += words[5].to_int() else panic("not a number")
+  }
+
+  expect baskets == 483 and tab.has_text(css(".crop"), "bears 0 baskets")
+
+  for (place, cover, shelter) in [(vec2(60, 0), "Heath", 3), (vec2(0, 30), "Woodland", 0)] {
+    point_at(tab, place)
+    expect tab.has_text(css(".probe"), cover)
+    expect tab.texts(css(".shelter")) == ["Sheltered in {shelter} of 5 lanes"]
+  }
+}
+
+test "a hedge that's cut and laid again is young, and still gives no shelter after a reload" {
+  set_time_limit(10m)
+  tab = open_valley_at(calendar.day_length - 60, year: 2)
+  three = [vec2(38, 34), vec2(39, 35), vec2(40, 36)]
+  tab.click("Lay hedge")
+  for place in three { tap(tab, place) }
+  expect tab.has_text(css(".probe"), "A hedge") and tab.has_text(css(".report"), "483 baskets")
+  expect tab.texts(css(".hint b")) == ["60 lengths left."]
+
+  tab.click("Cut gap")
+  tap(tab, three[1], above: 0.8)
+  expect tab.has_text(css(".report"), "466 baskets")
+    and crop_of(tab, vec2(45, 35)) == bearing(17, 2)
+
+  tab.click("Lay hedge")
+  for place in three { tap(tab, place) }
+  reload(tab)
+  expect hint_for(tab, "Lay hedge") == "57 lengths left."
+  expect tab.is_visible("That's 466 baskets of fruit, which will buy 5 saplings.")
+  for place in three {
+    point_at(tab, place)
+    expect tab.has_text(css(".probe"), "A young hedge")
+  }
+}
+
+test "a save from before there was wind opens with nothing lost, and with its new hedge grown" {
+  set_time_limit(10m)
+  valley = newly_hedged_valley()
+  tab = open_save(save_from_before_wind(valley))
+  wait(1s)
+  expect notices(tab).is_empty() and tab.attribute("Pause", "aria-pressed") == "true"
+  air = valley.air
+  expect ledger(tab) == [air.formed, air.pooled(), air.mixed, air.drained]
+  expect figures(tab)[0] == "77%" and tab.is_visible("Your best was 562.")
+  expect hint_for(tab, "Lay hedge") == "46 lengths left."
+  point_at(tab, vec2(67, 12))
+  expect tab.has_text(css(".probe"), "A hedge") and tab.has_text(css(".report"), "522 baskets")
 }
 
 // ## Getting about

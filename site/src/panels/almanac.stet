@@ -1,17 +1,21 @@
-// Tonight's weather, the time, and how the blossom is faring.
+// Tonight's weather, the morning winds, the time, and how the blossom is faring.
 import icons { Icon }
 import ../game
 import ../rules/calendar { first_light }
 import ../rules/valley { Harvest }
+import ../rules/wind { wind_in }
 
 pub view Almanac() {
   live weather = game.valley.weather()
+  live wind = game.valley.wind()
+  live next_wind = wind_in(game.valley.year + 1)
   live harvest = game.valley.harvest()
   live night_gone = min(game.valley.tick * 100 / first_light, 100)
 
   <header class="panel almanac">
     <h1>"Where the Frost Settles"</h1>
     <p class="forecast">"Spring {game.valley.year} · {@weather.label}, −{@weather.degrees} °C"</p>
+    <p class="winds">"{@wind.label} · {@next_wind.label} next spring"</p>
     <div class="night">
       <Icon name={icons.moon}/>
       <progress aria-label="The night so far" max="100" value={@night_gone}></progress>
@@ -33,6 +37,9 @@ view Report(harvest: Harvest) {
       "That's {harvest.baskets.with_noun("basket", "baskets")} of fruit, which will buy "
       "{harvest.saplings().with_noun("sapling", "saplings")}."
     </p>
+    if game.valley.wind() != :calm {
+      <p>"The wind cost {harvest.wind_cost.with_noun("basket", "baskets")}."</p>
+    }
     if game.valley.best_baskets is some(best) {
       <p>
         if harvest.baskets > best { "It's your best harvest yet." } else { "Your best was {best}." }

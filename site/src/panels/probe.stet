@@ -5,6 +5,7 @@ import ../game
 import ../rules/grid { Cell }
 import ../rules/land { hedge_height }
 import ../rules/tree { Tree, bough_count, full_blossom }
+import ../rules/wind { lane_count }
 import ../scene/picture { meters }
 import ./section { Line, Section }
 
@@ -27,6 +28,7 @@ pub view Probe(cell: Cell) {
   live slice = Section.through(game.valley, cell)
   live plot = game.valley.land[cell]
   live depth = meters(game.valley.air.depths[cell])
+  live shelter = game.valley.shelter(cell)
   live fruit_tree = game.valley.trees.first_where(tree => tree.cell == cell)
 
   <aside class="panel probe" aria-label="Side view">
@@ -44,13 +46,21 @@ pub view Probe(cell: Cell) {
       }
     </svg>
     <p>
-      if @plot.has_hedge {
+      if @plot.is_young {
+        "A young hedge, with {@depth.to_fixed(2)} m of cold air on top"
+      } else if @plot.has_hedge {
         "A hedge, with {@depth.to_fixed(2)} m of cold air on top"
       } else {
         "{@plot.cover.label}, under {@depth.to_fixed(2)} m of cold air"
       }
     </p>
-    if @fruit_tree is some(tree) { <p>{describe(tree)}</p> }
+    if @fruit_tree is some(tree) {
+      <p>{describe(tree)}</p>
+      <p class="crop">
+        "As things stand, it bears {game.valley.baskets_of(tree).with_noun("basket", "baskets")}"
+      </p>
+    }
+    <p class="shelter">"Sheltered in {@shelter} of {lane_count} lanes"</p>
   </aside>
 }
 
