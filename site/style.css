@@ -56,8 +56,9 @@ main > footer {
 .night { display: flex; align-items: center; gap: 0.45rem; margin: 0.2rem 0; color: var(--faint-ink); }
 .night progress { flex: 1; min-width: 0; height: 4px; }
 .blossom b { color: var(--blossom); font-size: 1.15rem; font-variant-numeric: tabular-nums; }
-.report { margin-top: 0.5rem; padding-top: 0.5rem; border-top: 1px solid #ffffff24; }
+.legend, .report { margin-top: 0.5rem; padding-top: 0.5rem; border-top: 1px solid #ffffff24; }
 .report h2 { color: var(--lantern); font-size: 1.15rem; font-weight: 500; }
+.legend span { display: inline-block; width: 1.8em; color: white; font-weight: 600; text-align: center; text-shadow: 0 0 3px black; }
 
 .ledger { right: 0.7rem; width: 16.5rem; font-size: 0.8rem; }
 .ledger dl { display: block; }
@@ -85,7 +86,7 @@ dialog, .toast { background: #131d38; }
 .probe .flowers { stroke: var(--blossom); stroke-width: 5; stroke-linecap: round; }
 
 /* In a narrower window there's no room for it beside the toolbar. */
-@media (max-width: 1280px) {
+@media (max-width: 1380px) {
   .probe { top: 7.8rem; bottom: auto; }
 }
 

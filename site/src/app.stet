@@ -73,6 +73,7 @@ task play {
     // The night waits for someone who's reading the help.
     if not commands.shows_help { game.advance(seconds) }
     scene.advance(game.valley, game.last_worked, seconds * game.speed)
+    scene.show_shelter(game.valley, commands.shown_shelter)
     graphics.resize_to_display(canvas, most_pixels: most_pixels)
     hand.fit_view(F64(canvas.client_width), F64(canvas.client_height))
     scene.draw(canvas, game.valley, hand.viewport.camera(), hand.marker())

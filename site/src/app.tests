@@ -9,7 +9,7 @@ import ./rules/wind { run_to }
 import ./scene/walker
 import ./viewer {
   brightness, color_of, count_around, is_icy, is_lamplit, is_leafy, is_pink, open_valley, pass_time,
-  point_at, tap,
+  point_at, tap, tint_at,
 }
 
 with test_tabs
@@ -842,6 +842,77 @@ test "a save from before there was wind opens with nothing lost, and with its ne
   expect tab.has_text(css(".probe"), "A hedge") and tab.has_text(css(".report"), "522 baskets")
 }
 
+// The pointer is taken off the valley first, so that its ring isn't drawn.
+fn redraw(tab: BrowserTab) {
+  tab.hover("Fan")
+  pass_time(tab, 200ms)
+}
+
+test "Shelter goes from this spring to the next and off, and leaves the fog and blossom readable" {
+  set_time_limit(20m)
+  tab = open_valley_at(2200)
+  redraw(tab)
+  (plain, fog) = (color_of(tab, hillside), brightness(color_of(tab, hollow, above: 0.6)))
+  expect tab.count(css(".legend")) == 0 and tab.attribute("Shelter", "aria-pressed") == "false"
+
+  tab.click("Shelter")
+  redraw(tab)
+  expect tab.texts(css(".legend p")) == ["This spring (1) · Calm", "Shelter 012345"]
+  expect tab.attribute("Shelter", "aria-pressed") == "true" and color_of(tab, hillside) != plain
+  expect fog > 100
+  expect (brightness(color_of(tab, hollow, above: 0.6)) - fog).abs() < 8
+  expect brightness(color_of(tab, below_hedge)) < 80 and brightness(color_of(tab, hillside)) < 90
+  expect count_around(tab, low_peach, low_bough, is_icy) > 3
+  expect count_around(tab, high_peach, low_bough, is_pink) > 3
+
+  tab.press("s")
+  expect tab.texts(css(".legend p"))[0] == "Next spring (2) · West wind"
+  tab.press("s")
+  redraw(tab)
+  expect tab.count(css(".legend")) == 0 and color_of(tab, hillside) == plain
+}
+
+test "while paused, next spring's tint follows each new length, and comes true in that spring" {
+  set_time_limit(30m)
+  tab = open_valley_at(calendar.day_length - 900)
+  place = vec2(84, 22)
+  tab.press("s")
+  redraw(tab)
+  expect tint_at(tab, place) == 5
+
+  tab.press("s")
+  tab.click("Lay hedge")
+  for hedge in [vec2(71, 22), vec2(80, 25), vec2(84, 21)] { tap(tab, hedge) }
+  for (hedge, shelter) in [
+    (vec2(85, 22), 0), (vec2(72, 20), 1), (vec2(75, 20), 1), (vec2(83, 24), 2),
+  ] {
+    tap(tab, hedge)
+    redraw(tab)
+    expect tint_at(tab, place) == shelter
+  }
+
+  tab.click("Hurry")
+  wait(4s)
+  point_at(tab, place)
+  expect tab.texts(css(".shelter")) == ["Sheltered in 2 of 5 lanes"]
+  expect tab.texts(css(".legend p"))[0] == "Next spring (3) · South wind"
+}
+
+test "this spring's tint loses a hedge's shelter once it's cut, and gains none from a new one" {
+  set_time_limit(20m)
+  tab = open_valley_at(calendar.day_length - 900, year: 2)
+  (hedge, lee) = (vec2(84, 13), vec2(91, 13))
+  tab.press("s")
+  redraw(tab)
+  expect tint_at(tab, lee) == 2 and tab.is_visible("This spring (2) · West wind")
+
+  tap(tab, hedge, above: 0.8)
+  tab.click("Lay hedge")
+  tap(tab, hedge)
+  redraw(tab)
+  expect tint_at(tab, lee) == 0 and tab.texts(css(".hint b")) == ["59 lengths left."]
+}
+
 // ## Getting about
 
 test "the wheel zooms in, a tool still works under the pointer, and a drag moves the view" {
@@ -953,7 +1024,7 @@ test "on a phone, every button is on the screen, and a pinch lays no hedge" {
   tab.resize(390, 800)
   tab.visit("/")
   pass_time(tab, 200ms)
-  for label in ["Cut gap", "Remove", "Pause", "Help"] {
+  for label in ["Cut gap", "Remove", "Shelter", "Pause", "Help"] {
     box = tab.bounding_box(label)
     expect box.x >= 0.0 and box.x + box.width <= 390.0 and box.y + box.height <= 800.0
   }

@@ -4,6 +4,7 @@ import test_tabs { BrowserTab, TestColor, css, open_blank_tab, wait }
 import ./rules/terrain { Terrain }
 import ./scene/camera { Viewport }
 import ./scene/picture
+import ./scene/tint
 
 const width = 800
 const height = 450
@@ -48,6 +49,15 @@ pub fn tap(tab: BrowserTab, place: Vec2, above: F32 = 0.0) {
 pub fn color_of(tab: BrowserTab, place: Vec2, above: F32 = 0.0) -> TestColor {
   (x, y) = pixel_of(place, above: above)
   tab.color_at(css("canvas"), x, y)
+}
+
+// The number in the legend whose color is nearest to the ground's, by day.
+pub fn tint_at(tab: BrowserTab, place: Vec2) -> Int? {
+  seen = color_of(tab, place)
+  [0, 1, 2, 3, 4, 5].min_by(shelter => {
+    key = tint.color_of(shelter)
+    (seen.r - key.red()).pow(2) + (seen.g - key.green()).pow(2) + (seen.b - key.blue()).pow(2)
+  })
 }
 
 pub fn brightness(color: TestColor) -> Int { (Int(color.r) + color.g + color.b) / 3 }

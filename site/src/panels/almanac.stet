@@ -1,9 +1,11 @@
 // Tonight's weather, the morning winds, the time, and how the blossom is faring.
 import icons { Icon }
+import ../commands
 import ../game
 import ../rules/calendar { first_light }
 import ../rules/valley { Harvest }
 import ../rules/wind { wind_in }
+import ./legend { Legend }
 
 pub view Almanac() {
   live weather = game.valley.weather()
@@ -22,6 +24,9 @@ pub view Almanac() {
       <Icon name={icons.sunrise}/>
     </div>
     <p class="blossom"><b>"{@harvest.percent}%"</b>" of the blossom is alive"</p>
+    <div role="status">
+      if commands.shown_shelter is some(spring) { <Legend spring={spring}/> }
+    </div>
     <div role="status">
       if game.valley.phase() == :morning { <Report harvest={@harvest}/> }
     </div>

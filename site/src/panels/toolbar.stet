@@ -42,6 +42,11 @@ pub view Toolbar() {
         </button>
       }
       <hr/>
+      <Control
+        order={:shelter}
+        icon={icons.wind}
+        aria-pressed={commands.shown_shelter is not none}
+      />
       <Control order={:pause} icon={icons.pause} aria-pressed={game.is_paused}/>
       <Control order={:hurry} icon={icons.fast_forward} aria-pressed={game.is_hurrying}/>
       <Control order={:new_valley} icon={icons.mountain}/>

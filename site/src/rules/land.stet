@@ -60,10 +60,11 @@ pub fn with_hedges(land: Land, hedges: [Cell], young: [Cell]) -> Land {
 
   claim if is_graded(land) { is_graded(result) }
 
-  List.filled_by(
-    cell_count,
-    cell => Plot { ..land[cell], has_hedge: hedges.has(cell), is_young: young.has(cell) },
-  )
+  List.filled_by(cell_count, cell => Plot {
+    ..land[cell],
+    has_hedge: hedges.has(cell),
+    is_young: young.has(cell),
+  })
 }
 
 // The same land as the next spring will find it, with all its hedges grown.

@@ -155,6 +155,21 @@ pub fn Valley.wind(self) -> Wind { wind_in(@year) }
 
 pub fn Valley.shelter(self, cell: Cell) -> Shelter { @wind().shelter(@land, cell) }
 
+pub table Spring | label: Str {
+  this           | "This spring"
+  next           | "Next spring"
+}
+
+// Each cell's shelter, with the hedges that stand now. By next spring the young ones will be grown.
+pub fn Valley.shelter_in(self, spring: Spring) -> List<Shelter> {
+  if spring == :this {
+    return List.filled_by(grid.cell_count, cell => @shelter(cell))
+  }
+
+  (next_wind, next_land) = (wind_in(@year + 1), grown(@land))
+  List.filled_by(grid.cell_count, cell => next_wind.shelter(next_land, cell))
+}
+
 pub fn Valley.phase(self) -> Phase { calendar.phase_at(@tick) }
 
 pub fn Valley.step(edit self) {
@@ -300,7 +315,9 @@ pub fn Valley.baskets_of(self, tree: Tree) -> Int {
   whole - whole * (lane_count - @shelter(tree.cell)) / 10
 }
 
-fn Valley.baskets_in_a_calm(self, tree: Tree) -> Int { tree.baskets() * @land[tree.cell].cover.soil }
+fn Valley.baskets_in_a_calm(self, tree: Tree) -> Int {
+  tree.baskets() * @land[tree.cell].cover.soil
+}
 
 // The share that's alive is no lower with one more tree in full blossom.
 proof fn whole_tree_raises_share(living: Int, trees: Int) {

@@ -5,7 +5,7 @@ import gpu
 import graphics as g
 import shading { Camera2d, black }
 import ../rules/grid { Cell }
-import ../rules/valley { Valley }
+import ../rules/valley { Spring, Valley }
 import ./aim
 import ./air_map { AirMap }
 import ./cast
@@ -17,10 +17,18 @@ import ./ground { Ground }
 import ./light { Light }
 import ./marker { Marker }
 import ./sky
+import ./tint { Tint }
 import ./walker { Keeper, Walker }
 import ./wisps
 
-pub type Scene { ground: Ground, air: AirMap, keeper: Keeper, flock: List<Walker>, time: F64 = 0.0 }
+pub type Scene {
+  ground: Ground,
+  air: AirMap,
+  keeper: Keeper,
+  flock: List<Walker>,
+  tint: Tint? = none,
+  time: F64 = 0.0,
+}
 
 pub fn Scene.new(valley: Valley) -> Scene {
   Scene {
@@ -36,6 +44,12 @@ pub fn Scene.advance(edit self, valley: Valley, errand: Cell?, seconds: F64) {
   @time += seconds
   @keeper.step(valley, errand, F32(seconds))
   walker.graze(edit @flock, valley, F32(seconds))
+}
+
+// Tints the ground by one spring's shelter, or not at all.
+pub fn Scene.show_shelter(edit self, valley: Valley, shown: Spring?) {
+  if shown is some(spring) and @tint is some(last) and last.is_of(valley, spring) { return }
+  @tint = shown.map(spring => Tint(valley, spring))
 }
 
 pub fn Scene.draw(
@@ -60,6 +74,7 @@ pub fn Scene.draw(
     })
 
     @ground.draw(edit pass, @air, light)
+    if @tint is some(wash) { wash.draw(edit pass, @ground, light) }
     figure.draw_shadows(edit pass, figures, light)
     fog.draw(edit pass, @ground, @air, light)
     wisps.draw(edit pass, @ground, @air, light)
