@@ -8,8 +8,8 @@ import ./rules/valley { Valley }
 import ./rules/wind { run_to }
 import ./scene/walker
 import ./viewer {
-  brightness, color_of, count_around, is_icy, is_lamplit, is_leafy, is_pink, open_valley, pass_time,
-  point_at, tap, tint_at,
+  brightness, color_of, count_around, is_icy, is_lamplit, is_leafy, is_pink, is_woven, open_valley,
+  pass_time, point_at, tap, tint_at,
 }
 
 with test_tabs
@@ -186,14 +186,14 @@ test "a click cuts a gap in a hedge, and the fog runs through it" {
 test "a quick drag lays a hedge along its whole way" {
   set_time_limit(10m)
   tab = open_valley()
-  expect count_around(tab, open_meadow, 0.9, is_leafy) < 3
+  expect count_around(tab, open_meadow, 0.9, is_woven) < 3
   tab.click("Lay hedge")
   point_at(tab, open_meadow - vec2(6.0, 0.0))
   tab.pointer_down()
   point_at(tab, open_meadow + vec2(6.0, 0.0))
   tab.pointer_up()
   pass_time(tab, 200ms)
-  expect count_around(tab, open_meadow, 0.9, is_leafy) > 10
+  expect count_around(tab, open_meadow, 0.9, is_woven) > 10
 }
 
 test "a quick drag that ends in the sky lays a hedge all the way up to the ridge" {
@@ -911,6 +911,24 @@ test "this spring's tint loses a hedge's shelter once it's cut, and gains none f
   tap(tab, hedge)
   redraw(tab)
   expect tint_at(tab, lee) == 0 and tab.texts(css(".hint b")) == ["59 lengths left."]
+}
+
+test "a young hedge looks unlike a grown one by day and by night, until it has grown" {
+  set_time_limit(20m)
+  tab = open_valley_at(calendar.day_length - 600)
+  (earlier, later) = (open_meadow, open_meadow + vec2(0, 4))
+  tab.click("Lay hedge")
+  drag_along_row(tab, earlier.y, 73.0, 79.0)
+  redraw(tab)
+  expect count_around(tab, earlier, 0.9, is_woven) > 10
+  expect count_around(tab, first_hedge, 0.9, is_woven) == 0
+
+  tab.click("Hurry")
+  wait(9s)
+  drag_along_row(tab, later.y, 73.0, 79.0)
+  redraw(tab)
+  expect count_around(tab, later, 0.9, is_woven) > 10
+  expect count_around(tab, earlier, 0.9, is_leafy) > 10
 }
 
 // ## Getting about

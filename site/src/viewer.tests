@@ -88,4 +88,7 @@ pub fn is_icy(color: TestColor) -> Bool { Int(color.b) > Int(color.r) + 70 and c
 // By moonlight, a hedge is darker than the grass.
 pub fn is_leafy(color: TestColor) -> Bool { color.g > color.r and brightness(color) < 52 }
 
+// A young hedge is the color of straw, by night and by day.
+pub fn is_woven(color: TestColor) -> Bool { color.r > color.g and color.g > color.b + 15 }
+
 pub fn is_lamplit(color: TestColor) -> Bool { color.r > 190 and Int(color.r) > Int(color.b) + 50 }

@@ -118,7 +118,7 @@ fn bush(valley: Valley, cell: Cell) -> Figure {
     }
   }
 
-  shape = Shape.bush(spill: meters(valley.air.depths[cell]))
+  shape = Shape.bush(spill: meters(valley.air.depths[cell]), is_young: valley.land[cell].is_young)
   in_front = meters(valley.air.depths.get(cell + columns) else 0)
   Figure { ..standing(valley, cell, shape, bush_scale, offset: lean), fog: in_front }
 }

@@ -12,7 +12,7 @@ import ./greenery
 import ./homestead { Gait }
 
 pub type Shape =
-  | bush(spill: F32)
+  | bush(spill: F32, is_young: Bool)
   | oak
   | fir
   | fruit_tree(FruitTree)
@@ -23,7 +23,7 @@ pub type Shape =
 
 // Half the width of the box that a shape is painted in, and its height, in meters.
 table extent_of(shape: Shape) -> Vec2 {
-  :bush(_)       => vec2(1.3, 2.2)
+  :bush(_, _)    => vec2(1.3, 2.2)
   :oak           => vec2(1.85, 4.15)
   :fir           => vec2(1.4, 4.9)
   :fruit_tree(_) => vec2(1.4, 2.8)
@@ -81,7 +81,7 @@ fn Figure.color_at(self, point: Vec2, light: Light, pixel_size: F32) -> Rgba? {
   at = (point - @foot) * vec2(1, -1) / @scale
   var brush = Brush { at, edge: pixel_size * 0.7 / @scale, light }
   match @shape {
-    :bush(spill) => greenery.paint_bush(edit brush, @seed, spill, point)
+    :bush(spill, is_young) => greenery.paint_bush(edit brush, @seed, is_young, spill, point)
     :oak => greenery.paint_oak(edit brush, @seed)
     :fir => greenery.paint_fir(edit brush, @seed)
     :fruit_tree(tree) => tree.paint(edit brush, @seed, @fog)
