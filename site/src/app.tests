@@ -111,8 +111,8 @@ test "morning shows white frost where the fog lay, and blossom where it didn't r
   expect count_around(tab, middling_peach, low_bough, is_pink) == 0
   expect count_around(tab, low_peach, high_bough, is_pink) == 0
 
-  // Petals blow past on the lee side of a tree in bloom.
-  expect petals_seen(tab, high_peach + vec2(3.5, 0.0)) > 0
+  // It's calm, so no petals blow past a tree in bloom.
+  expect petals_seen(tab, high_peach + vec2(3.5, 0.0)) == 0
 
   expect tab.texts(css(".blossom")) == ["65% of the blossom is alive"]
   expect tab.texts(css(".report > *")) == [
@@ -929,6 +929,15 @@ test "a young hedge looks unlike a grown one by day and by night, until it has g
   redraw(tab)
   expect count_around(tab, later, 0.9, is_woven) > 10
   expect count_around(tab, earlier, 0.9, is_leafy) > 10
+}
+
+test "petals blow past the east side of a tree in a west wind, and not in an east wind" {
+  set_time_limit(20m)
+  (year, is_lee) = each((2, true), (4, false))
+  tab = open_valley_at(calendar.day_length - 900, year: year)
+  redraw(tab)
+  seen = [3.5, 5.0, 6.5, 8.0].sum(east => petals_seen(tab, high_peach + vec2(F32(east), 0.0)))
+  expect (seen > 0) == is_lee
 }
 
 // ## Getting about

@@ -8,6 +8,7 @@ import ../rules/valley { Valley }
 import ./aim
 import ./figures/fruit_tree { petal_color }
 import ./light { Light }
+import ./picture { foreshortening }
 
 pub data Glow { center: Vec2, radius: F32, color: Rgb }
 
@@ -27,15 +28,19 @@ const petals_per_tree = 16
 
 data Petal { center: Vec2, spin: F32, color: Rgb, opacity: F32 }
 
-// Each tree sheds petals in proportion to its living blossom. The time alone says where they are.
+// Each tree sheds petals in proportion to its living blossom. They blow downwind, or just fall in a
+// calm, and the time alone says how far they've got.
 fn petals(valley: Valley, light: Light) -> List<Petal> {
+  wind = valley.wind()
+  downwind = vec2(F32(wind.across), F32(wind.down) * foreshortening)
   var all = List<Petal>()
   for tree in valley.trees {
     for k in 0..petals_per_tree * tree.living_blossom() / (bough_count * full_blossom) {
       seed = (tree.cell * petals_per_tree + k) * 3
       age = fract(light.time * 0.17 + random(seed))
       start = aim.foot_of(valley, tree.cell) + vec2(random(seed + 1) * 2.4 - 1.2, -2.6)
-      blown = vec2(3.0 + random(seed + 2) * 7.0, 3.0 - random(seed + 1) * 4.0) * age
+      fall = vec2(random(seed + 1) * 3.0 - 1.5, 1.0 + random(seed) * 1.6)
+      blown = (downwind * (8.0 + random(seed + 2) * 8.0) + fall) * age
       all.push(Petal {
         center: start + blown + vec2(0, sin(age * 11.0 + F32(k)) * 0.3),
         spin: age * 25.0 + F32(k),
