@@ -8,8 +8,8 @@ import ./rules/valley { Valley }
 import ./rules/wind { run_to }
 import ./scene/walker
 import ./viewer {
-  brightness, color_of, count_around, is_icy, is_lamplit, is_leafy, is_pink, is_woven, open_valley,
-  pass_time, point_at, tap, tint_at,
+  brightness, color_of, count_around, is_golden, is_icy, is_lamplit, is_leafy, is_pink, is_woven,
+  open_valley, pass_time, point_at, tap, tint_at,
 }
 
 with test_tabs
@@ -938,6 +938,21 @@ test "petals blow past the east side of a tree in a west wind, and not in an eas
   redraw(tab)
   seen = [3.5, 5.0, 6.5, 8.0].sum(east => petals_seen(tab, high_peach + vec2(F32(east), 0.0)))
   expect (seen > 0) == is_lee
+}
+
+fn gold_around(tab: BrowserTab, tree: Vec2) -> Int {
+  [-2.0, -0.7, 0.7, 2.0].sum(
+    east => List
+      .filled_by(10, k => 0.4 + F32(k) * 0.4)
+      .sum(above => count_around(tab, tree + vec2(F32(east), 0.0), above, is_golden))
+  )
+}
+
+test "more bees are seen at a sheltered peach than at one in the wind" {
+  set_time_limit(20m)
+  tab = open_valley_at(calendar.day_length - 900, year: 2)
+  redraw(tab)
+  expect gold_around(tab, vec2(45, 35)) > 2 * gold_around(tab, vec2(78, 8)) > 0
 }
 
 // ## Getting about

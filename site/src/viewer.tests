@@ -91,4 +91,6 @@ pub fn is_leafy(color: TestColor) -> Bool { color.g > color.r and brightness(col
 // A young hedge is the color of straw, by night and by day.
 pub fn is_woven(color: TestColor) -> Bool { color.r > color.g and color.g > color.b + 15 }
 
+pub fn is_golden(color: TestColor) -> Bool { color.r > 190 and color.g > color.b + 70 }
+
 pub fn is_lamplit(color: TestColor) -> Bool { color.r > 190 and Int(color.r) > Int(color.b) + 50 }

@@ -8,6 +8,7 @@ import ../rules/grid { Cell }
 import ../rules/valley { Spring, Valley }
 import ./aim
 import ./air_map { AirMap }
+import ./bees
 import ./cast
 import ./figures/fan
 import ./figures/figure
@@ -82,6 +83,7 @@ pub fn Scene.draw(
     glimmers.draw_glows(edit pass, cast.glows_of(standing), light)
     figure.draw(edit pass, figures, light, pixel_size)
     glimmers.draw_petals(edit pass, valley, light)
+    bees.draw(edit pass, valley, light, pixel_size)
     if marker is some(ring) { ring.draw(edit pass, pixel_size) }
   })
 }
