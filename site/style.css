@@ -58,7 +58,9 @@ main > footer {
 .blossom b { color: var(--blossom); font-size: 1.15rem; font-variant-numeric: tabular-nums; }
 .legend, .report { margin-top: 0.5rem; padding-top: 0.5rem; border-top: 1px solid #ffffff24; }
 .report h2 { color: var(--lantern); font-size: 1.15rem; font-weight: 500; }
-.legend span { display: inline-block; width: 1.8em; color: white; font-weight: 600; text-align: center; text-shadow: 0 0 3px black; }
+.scale { display: flex; }
+.scale span:first-child { margin-left: 0.4em; }
+.scale span { flex: 1; color: white; font-weight: 600; text-align: center; text-shadow: 0 0 3px black; }
 
 .ledger { right: 0.7rem; width: 16.5rem; font-size: 0.8rem; }
 .ledger dl { display: block; }
@@ -72,6 +74,7 @@ main > footer {
 
 dialog.help { width: 38rem; }
 dialog.help .shortcuts { display: block; columns: 2; column-gap: 2rem; }
+dialog.help h2 { outline: none; }
 dialog.help p { color: var(--ink); }
 dialog, .toast { background: #131d38; }
 
@@ -92,6 +95,15 @@ dialog, .toast { background: #131d38; }
 
 @media (max-width: 820px) {
   .tools button { flex-direction: column; gap: 0; height: auto; padding: 0.25rem 0.3rem; font-size: 0.72rem; }
+}
+
+/* On a phone that's held sideways, the panels shrink to stay above the toolbar. */
+@media (max-height: 420px) {
+  .almanac, .ledger, .probe { width: 14.5rem; font-size: 0.68rem; }
+  .almanac, .ledger { top: 0.4rem; padding: 0.4rem 0.5rem; }
+  .almanac h1, .report h2 { font-size: 1rem; }
+  .legend, .report { margin-top: 0.25rem; padding-top: 0.25rem; }
+  .probe { top: 6.4rem; bottom: auto; }
 }
 
 /* On a phone, the toolbar gets a strip of its own, and the panels share the tall sky. */

@@ -1080,6 +1080,30 @@ test "on a phone, every button is on the screen, and a pinch lays no hedge" {
   expect tab.has_text(css(".probe"), "Mown grass")
 }
 
+test "on a small phone, a windy morning's panels are all clear of each other, and the help fits" {
+  set_time_limit(10m)
+  tab = open_valley_at(calendar.day_length - 900, year: 2)
+  (width, height, peach) = each((360, 640, (280.0, 465.0)), (740, 360, (520.0, 255.0)))
+  tab.resize(width, height)
+  wait(200ms)
+  tab.click("Shelter")
+  tab.point_at(css("canvas"), peach.0, peach.1)
+  expect tab.count(css(".legend, .report, .crop")) == 3
+
+  boxes = tab.bounding_boxes(css(".almanac, .ledger, .probe, .hint, .tools button"))
+  for k, box in boxes {
+    expect box.x >= 0.0 and box.x + box.width <= F64(width) and box.y + box.height <= F64(height)
+    expect not boxes[..k].any(other => other.overlaps(box))
+  }
+
+  tab.click("Help")
+  expect tab.bounding_box(css(".help h2")).y > 0.0
+  expect tab.has_text(css(".help"), "gives no shelter until next spring")
+  expect tab.has_text(css(".shortcuts"), "Shelter") and not tab.overflows_horizontally(css(".help"))
+  tab.click("Back to the valley")
+  expect tab.count(css(".help")) == 0
+}
+
 test "random clicks and keys never break the page" {
   set_time_limit(20m)
   open_valley().run_random_steps(30)

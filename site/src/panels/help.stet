@@ -5,7 +5,8 @@ import ../commands
 
 pub view Help() {
   <dialog.Dialog class="help" aria-label="How to keep an orchard" on.close={commands.run(:help)}>
-    <h2>"How to keep an orchard"</h2>
+    // Otherwise the button would take the focus, and scroll a small screen to the end.
+    <h2 tabindex="-1" autofocus>"How to keep an orchard"</h2>
     <p>
       "On a clear night the ground chills the air, long grass most of all. That air slides downhill "
       "like slow water, and pools as fog in hollows and behind hedges until it spills over."
@@ -20,6 +21,13 @@ pub view Help() {
       "buys saplings. One that's planted after the night, or where tonight's fog has already been above "
       "its lowest bough, waits for next spring to bud. Mown grass and plowed earth bear twice as much "
       "as the hillsides."
+    </p>
+    <p>
+      "From the second spring, a morning wind keeps the bees away. It blows from the west, south, east "
+      "and north (the top) in turn. Five lanes run 12 cells upwind from each tree, and it loses a tenth "
+      "of its fruit for each one that no woodland or grown hedge closes. A new hedge is young and pale: "
+      "it dams the cold at once, but gives no shelter until next spring. The Shelter button tints the "
+      "ground by closed lanes, for this spring or the next."
     </p>
     <p>
       "Scroll or pinch to zoom, and drag to look around. Without a pointer, the arrow keys move your "

@@ -9,7 +9,7 @@ pub view Legend(spring: Spring) {
 
   <div class="legend">
     <p>"{spring.label} ({@year}) · {wind_in(@year).label}"</p>
-    <p>
+    <p class="scale">
       "Shelter "
       for shelter in 0..=lane_count {
         <span style.background-color="{tint.color_of(shelter)}">{shelter}</span>
