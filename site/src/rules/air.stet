@@ -65,6 +65,8 @@ pub fn Air.slide(edit self, land: Land) {
 
   // The currents are the whole story of where the air went.
   claim is_lawful(land, old @depths, @currents)
+  claim Currents.over(land, old @depths) returns _
+  claim identical(@currents, Currents.over(land, old @depths))
   claim every cell: Cell {
     @depths[cell] == (old @depths)[cell] + through_sides(@currents, cell)
   }

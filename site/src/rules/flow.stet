@@ -107,6 +107,15 @@ pub proof fn never_overdrawn(land: Land, depths: Depths, cell: Cell) {
   claim depths[cell] + Currents.over(land, depths).gain(cell) >= 0
 }
 
+// The air only feels how high each cell's floor is, so a young hedge dams it as a grown one does.
+pub proof fn goes_by_floors(first: Land, second: Land, depths: Depths) {
+  require every cell: Cell { first[cell].floor() == second[cell].floor() }
+  claim if Currents.over(first, depths) returns one
+      and Currents.over(second, depths) returns other {
+    identical(one, other)
+  }
+}
+
 // The depths after one step, and the currents that led to them.
 pub fn slide(land: Land, depths: Depths) -> (Depths, Currents) {
   // Every liter is still in the valley, or has left by its mouth.
@@ -115,6 +124,7 @@ pub fn slide(land: Land, depths: Depths) -> (Depths, Currents) {
 
   // A cell changes by just what crosses its own sides, so no air can skip a cell, or a hedge.
   claim is_lawful(land, depths, result.1)
+  claim Currents.over(land, depths) returns _ and identical(result.1, Currents.over(land, depths))
   claim every cell: Cell {
     result.0[cell] == depths[cell] + through_sides(result.1, cell)
   }

@@ -109,6 +109,11 @@ pub type Valley {
     }
   }
 
+  // So no work raises any cell's shelter in the spring that it's done.
+  claim every pub method except [step] {
+    every cell: Cell { @shelter(cell) <= (old self).shelter(cell) }
+  }
+
 spec fn hedges_laid(before: Land, after: Land) -> Int {
   range_list(0, grid.cell_count).count(cell => after[cell].has_hedge and not before[cell].has_hedge)
 }
@@ -162,6 +167,15 @@ pub table Spring | label: Str {
 
 // Each cell's shelter, with the hedges that stand now. By next spring the young ones will be grown.
 pub fn Valley.shelter_in(self, spring: Spring) -> List<Shelter> {
+  claim result.size == grid.cell_count
+  claim if spring == :this {
+    every cell: Cell { result[cell] == @shelter(cell) }
+  }
+
+  claim if spring == :next and @tick == day_length - 1 and @stepped() is some(next) {
+    every cell: Cell { result[cell] == next.shelter(cell) }
+  }
+
   if spring == :this {
     return List.filled_by(grid.cell_count, cell => @shelter(cell))
   }
@@ -189,6 +203,11 @@ pub fn Valley.step(edit self) {
       and @harvest().trees == @trees.size
       and @hedging == 60
       and @saplings == was.saplings + was.harvest().saplings()
+      and @best_baskets == max(was.harvest().baskets, was.best_baskets else 0)
+  }
+
+  claim if is_new_spring {
+    @air.currents == was.air.currents
       and every k, tree in @trees { tree == was.trees[k].next_spring() }
   }
 
@@ -200,6 +219,11 @@ pub fn Valley.step(edit self) {
   // The air in each cell is what lay there, what crossed its sides and what its cover made, less
   // the share that mixed away.
   claim if not is_new_spring { is_lawful(@land, was.air.depths, @air.currents) }
+  claim if not is_new_spring {
+    flow.Currents.over(@land, was.air.depths) returns _
+      and identical(@air.currents, flow.Currents.over(@land, was.air.depths))
+  }
+
   claim if not is_new_spring {
     every cell: Cell {
       gathered = was.air.depths[cell] + through_sides(@air.currents, cell) + @made_in(cell)
@@ -287,6 +311,47 @@ fn Valley.begin_next_spring(edit self) {
   (@year, @tick) = (@year + 1, 0)
 }
 
+// This is only for claims. It's optional so that they can say that the step returned.
+fn Valley.stepped(self) -> Valley? {
+  var next = self
+  next.step()
+  next
+}
+
+// Two valleys may have any winds and hedges of any ages. If they're otherwise alike, they stay so.
+pub proof fn wind_only_costs_fruit(first: Valley, second: Valley) {
+  require grown(first.land) == grown(second.land) and first.fans == second.fans
+  require first.weather() == second.weather() and first.tick == second.tick
+  require identical(first.air, second.air) and identical(first.trees, second.trees)
+  claim if first.stepped() is some(one) and second.stepped() is some(other) {
+    one.air == other.air and one.trees == other.trees
+  }
+
+  prove every cell: Cell { grown(first.land)[cell] == grown(second.land)[cell] }
+  prove every cell: Cell {
+    first.land[cell].floor() == second.land[cell].floor()
+      and first.land[cell].chill() == second.land[cell].chill()
+  }
+
+  flow.goes_by_floors(first.land, second.land, first.air.depths)
+  prove first.land.map(plot => plot.chill()) == second.land.map(plot => plot.chill())
+  prove first.land.sum(plot => plot.chill()) == second.land.sum(plot => plot.chill())
+  if first.stepped() is some(one) and second.stepped() is some(other) {
+    if first.tick == day_length - 1 {
+      prove one.air == other.air
+      prove every k, tree in one.trees { tree == other.trees[k] }
+    } else {
+      prove identical(one.air.currents, other.air.currents)
+      prove one.stirring == other.stirring and one.weather() == other.weather()
+      prove every cell: Cell { one.made_in(cell) == other.made_in(cell) }
+      prove every cell: Cell { one.air.depths[cell] == other.air.depths[cell] }
+      prove one.air.depths == other.air.depths
+      prove one.air == other.air
+      prove every k, tree in one.trees { tree == other.trees[k] }
+    }
+  }
+}
+
 // ## The harvest
 
 // How the trees that budded this spring stand. `percent` is the share of their blossom that's
@@ -297,6 +362,11 @@ pub data Harvest { trees: Int, survivors: Int, percent: Int, baskets: Int, wind_
 pub fn Harvest.saplings(self) -> Int { @baskets / baskets_per_sapling }
 
 pub fn Valley.harvest(self) -> Harvest {
+  claim result.baskets == @trees.sum(tree => @baskets_of(tree))
+  claim result.baskets + result.wind_cost
+    == @trees.sum(tree => tree.baskets() * @land[tree.cell].cover.soil)
+  claim if @year == 1 { result.wind_cost == 0 }
+
   trees = @trees.count(tree => not tree.is_dormant) + @uprooted
   budded = trees * tree.bough_count * tree.full_blossom
   baskets = @trees.sum(tree => @baskets_of(tree))
@@ -311,6 +381,12 @@ pub fn Valley.harvest(self) -> Harvest {
 
 // What a tree would bear as things stand. It loses a tenth for each open lane.
 pub fn Valley.baskets_of(self, tree: Tree) -> Int {
+  spec crop = tree.baskets() * @land[tree.cell].cover.soil
+  claim 10 * (crop - result) <= crop * (5 - @shelter(tree.cell)) < 10 * (crop - result + 1)
+
+  // The wind never adds fruit, or takes more than half.
+  claim result <= crop <= 2 * result
+
   whole = @baskets_in_a_calm(tree)
   whole - whole * (lane_count - @shelter(tree.cell)) / 10
 }
@@ -425,6 +501,8 @@ pub fn Valley.clear(edit self, cell: Cell) {
   spec living = @trees.sum(tree => tree.living_blossom())
   prove (old @trees).sum(tree => tree.living_blossom()) == living + dug.living_blossom()
   proof whole_tree_raises_share(living, @harvest().trees)
+  prove @harvest().trees
+    == old @harvest().trees - (if dug.is_fresh() and not dug.is_dormant { 1 } else { 0 })
   prove @harvest().percent <= old @harvest().percent by {
     cases dug.is_fresh() and not dug.is_dormant
   }
