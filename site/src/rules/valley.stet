@@ -573,6 +573,15 @@ pub fn Valley.restore(saved: Snapshot) -> Valley? {
   if not saved.young_hedges.all(cell => saved.hedges.has(cell)) { return none }
   terrain = Terrain(saved.seed)
   land = with_hedges(farm.lay_out(terrain), saved.hedges, saved.young_hedges)
+  Valley.restore_on(terrain, land, saved)
+}
+
+// This is apart so that its proof isn't lost among the lists of hedges.
+fn Valley.restore_on(terrain: Terrain, land: Land, saved: Snapshot) -> Valley? {
+  proved require identical(terrain, Terrain(terrain.seed)) and is_graded(land)
+  proved require every cell, plot in farm.lay_out(terrain) {
+    land[cell].ground == plot.ground and land[cell].cover == plot.cover
+  }
 
   // These test the type's claims. This can't be proved if one is missing, and nor can
   // `restores_exactly` if there's one too many.
