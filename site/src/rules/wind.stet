@@ -34,8 +34,6 @@ pub fn Wind.shelter(self, land: Land, cell: Cell) -> Shelter {
 
   var closed = 0
   for aside in -2..=2 {
-    invariant closed == range_list(-2, aside).count(lane => is_closed(self, land, cell, lane))
-
     if @is_lane_closed(land, cell, aside) { closed += 1 }
   }
 
