@@ -857,7 +857,7 @@ test "Shelter goes from this spring to the next and off, and leaves the fog and 
 
   tab.click("Shelter")
   redraw(tab)
-  expect tab.texts(css(".legend p")) == ["This spring (1) · Calm", "Shelter 012345"]
+  expect tab.texts(css(".legend p")) == ["This spring (1) · Calm", "Shelter 0 1 2 3 4 5"]
   expect tab.attribute("Shelter", "aria-pressed") == "true" and color_of(tab, hillside) != plain
   expect fog > 100
   expect (brightness(color_of(tab, hollow, above: 0.6)) - fog).abs() < 8
