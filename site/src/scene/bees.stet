@@ -2,12 +2,14 @@
 import gpu
 import graphics as g
 import math { tau }
-import shading { Quad, Rgba, Vec2, direction, random, rgb, sin, vec2 }
+import shading { Quad, Rgba, Vec2, cos, direction, random, rgb, sin, vec2 }
 import ../rules/valley { Valley }
 import ../rules/wind { lane_count }
 import ./aim
+import ./cast { fruit_tree_scale }
 import ./figures/brush { Brush }
 import ./light { Light }
+import ./picture { meters }
 
 const most_per_tree = lane_count + 1
 
@@ -23,14 +25,16 @@ fn swarm(valley: Valley, light: Light) -> List<Bee> {
   if light.bloom == 0.0 { return all }
   for tree in valley.trees {
     if not tree.has_survived() { continue }
-    crown = aim.foot_of(valley, tree.cell) - vec2(0, 0.022 * F32(tree.stature()))
+    crown = aim.foot_of(valley, tree.cell) - vec2(0, meters(tree.height_of(1)) * fruit_tree_scale)
     for k in 0..=valley.shelter(tree.cell) {
+      // Each swings from side to side over the crown, so that it doesn't hide the boughs.
       chance = random(tree.cell * most_per_tree + k)
-      angle = light.time * (0.7 + chance * 0.6) + F32(k) * 2.4 + chance * tau
-      orbit = direction(angle) * vec2(2.3, 1.7) * (0.7 + chance * 0.35)
+      swing = light.time * (0.4 + chance * 0.4) + F32(k) * 2.4 + chance * tau
+      reach = vec2(2.3, 1.7) * (0.95 + chance * 0.25) * F32(tree.stature()) / 100.0
+      orbit = direction(sin(swing) * 1.7 - tau / 4.0) * reach
       all.push(Bee {
         center: crown + orbit + vec2(0, sin(light.time * 7.0 + chance * 50.0) * 0.12),
-        facing: if sin(angle) < 0.0 { 1.0 } else { -1.0 },
+        facing: if cos(swing) > 0.0 { 1.0 } else { -1.0 },
       })
     }
   }

@@ -19,7 +19,7 @@ const cottage_scale: F32 = 1.15
 const sheep_scale: F32 = 1.15
 const keeper_scale: F32 = 1.4
 const fan_scale: F32 = 1.45
-const fruit_tree_scale: F32 = 1.65
+pub const fruit_tree_scale: F32 = 1.65
 
 // A figure in a cell, or a little way off its center.
 fn standing(
