@@ -1,7 +1,7 @@
 // What the keeper can do to a cell.
 import ./grid { Cell }
 import ./tree { Variety }
-import ./valley { Valley, spares_air, spares_blossom }
+import ./valley { Valley, is_graft, spares_air, spares_all_but_variety, spares_blossom }
 
 pub table Tool | label: Str  | hint: Str {
   cut          | "Cut gap"   | "Fog freezes the blossom. Click a hedge to cut a gap and drain it."
@@ -16,8 +16,10 @@ pub table Tool | label: Str  | hint: Str {
 pub fn Tool.variety(self) -> Variety? { Variety.from_name(@name) }
 
 pub fn Tool.apply(self, edit valley: Valley, cell: Cell) {
+  spec is_grafting = @variety() is not none and any tree in old valley.trees { tree.cell == cell }
   claim if fails { identical(valley, old valley) }
-  claim spares_blossom(old valley.trees, valley.trees)
+  claim spares_all_but_variety(old valley.trees, valley.trees)
+  claim is_grafting or spares_blossom(old valley.trees, valley.trees)
 
   // No tool makes cold air or moves any, and only a hedge takes some away, from this one cell.
   claim spares_air(old valley, valley)
@@ -25,22 +27,32 @@ pub fn Tool.apply(self, edit valley: Valley, cell: Cell) {
     valley.air.depths[other] == (old valley.air.depths)[other] or (self == :hedge and other == cell)
   }
 
-  // A tool that's named for a variety plants that one, and no tree is lost unless it's dug up.
+  // A tool that's named for a variety grafts the cell's tree over to that one, or else plants it.
   claim if succeeds and @variety() is some(variety) {
-    valley.trees == old valley.trees + [valley.sapling(cell, variety)]
+    if is_grafting {
+      is_graft(old valley, valley, cell, variety)
+    } else {
+      valley.trees == old valley.trees + [valley.sapling(cell, variety)]
+    }
   }
 
+  // No other tree is changed, and none is lost unless it's dug up.
   claim every tree in old valley.trees {
-    valley.trees.has(tree) or (self == :clear and tree.cell == cell)
+    valley.trees.has(tree) or ((self == :clear or is_grafting) and tree.cell == cell)
   }
 
   match self {
     :cut => valley.cut_gap(cell)
     :hedge => valley.lay_hedge(cell)
     :fan => valley.place_fan(cell)
-    :peach => valley.plant(cell, :peach)
-    :apple => valley.plant(cell, :apple)
-    :pear => valley.plant(cell, :pear)
+    :peach => plant_or_graft(edit valley, cell, :peach)
+    :apple => plant_or_graft(edit valley, cell, :apple)
+    :pear => plant_or_graft(edit valley, cell, :pear)
     :clear => valley.clear(cell)
   }
+}
+
+fn plant_or_graft(edit valley: Valley, cell: Cell, variety: Variety) {
+  position = valley.find_tree(cell) else return valley.plant(cell, variety)
+  valley.graft(position, variety)
 }

@@ -1,7 +1,11 @@
 import random
+import ./calendar { Tick, day_length, first_light }
 import ./grid { columns }
 import ./land { Cover }
-import ./valley { Refusal }
+import ./save
+import ./tree { Tree }
+import ./valley { Harvest, Refusal }
+import ./wind { run_to }
 
 // These places are in the first valley.
 const open_meadow = 22 * columns + 76
@@ -46,6 +50,154 @@ test "neither a hedge nor a fan can stand in the cottage, or anywhere in its yar
   expect tool.apply(edit valley, cottage + 4) succeeds
 }
 
+// ## Grafting
+
+fn at(column: Int, row: Int) -> Cell { row * columns + column }
+
+const opening = 13 * calendar.steps_per_second
+
+fn first_valley_at(tick: Tick) -> Valley {
+  var valley = Valley(1)
+  run_to(edit valley, 1, tick: tick)
+  valley
+}
+
+fn tree_in(valley: Valley, cell: Cell) -> Tree {
+  valley.trees.first_where(tree => tree.cell == cell) else panic("there's no tree there")
+}
+
+// The trees in bloom, the percentage of blossom that's alive, and the baskets.
+fn first_morning(edit valley: Valley) -> (Int, Int, Int) {
+  run_to(edit valley, 1)
+  harvest = valley.harvest()
+  (harvest.survivors, harvest.percent, harvest.baskets)
+}
+
+test "a pear that stays clear of the fog bears 24 baskets as a peach, in just the same air" {
+  var valley = first_valley_at(opening)
+  Tool.peach.apply(edit valley, at(60, 20))
+  expect valley.saplings == 7 and valley.harvest() is Harvest { trees: 65, percent: 99, .. }
+  expect tree_in(valley, at(60, 20)) == Tree(at(60, 20), :peach, age: 2)
+  expect valley.baskets_of(tree_in(valley, at(60, 20))) == 24
+
+  expect first_morning(edit valley) == (58, 65, 580)
+  air = valley.air
+  expect (air.formed, air.mixed, air.drained) == (517_779_360, 247_050_963, 270_728_397)
+}
+
+test "a graft lasts through a reload and into the next spring" {
+  set_time_limit(2m)
+  var grafted = first_valley_at(opening)
+  Tool.peach.apply(edit grafted, at(60, 20))
+  var valley = (save.read(save.write(grafted, false)) else panic("it should be readable")).valley
+  expect valley == grafted
+
+  run_to(edit valley, 2, tick: 0)
+  expect valley.saplings == 14
+  run_to(edit valley, 2)
+  expect valley.shelter(at(60, 20)) == 1 and valley.baskets_of(tree_in(valley, at(60, 20))) == 15
+  expect valley.harvest().baskets == 494
+}
+
+test "a pear that's grafted to a peach loses all its blossom to the fog that comes later" {
+  var valley = first_valley_at(opening)
+  Tool.peach.apply(edit valley, at(45, 23))
+  expect first_morning(edit valley) == (57, 64, 558)
+  expect not tree_in(valley, at(45, 23)).has_survived()
+}
+
+test "a freezing peach that's grafted to a pear gets no blossom back, but keeps its top bough" {
+  var valley = first_valley_at(opening)
+  Tool.pear.apply(edit valley, at(75, 11))
+  expect tree_in(valley, at(75, 11)).blossom == [87_793, 100_000, 100_000]
+  expect first_morning(edit valley) == (59, 66, 564)
+  pear = tree_in(valley, at(75, 11))
+  expect pear.living_blossom() / 3000 == 33 and valley.baskets_of(pear) == 2
+}
+
+test "eight grafts use all the saplings, and a tree's own variety is refused before that is" {
+  var valley = first_valley_at(opening)
+  for (column, row) in [
+    (36, 20), (54, 20), (60, 20), (33, 23), (57, 23), (63, 23), (60, 26), (81, 29),
+  ] {
+    Tool.peach.apply(edit valley, at(column, row))
+  }
+
+  before = copy valley
+  expect Tool.apple.apply(edit valley, at(63, 29)) fails Refusal.no_saplings
+  expect Tool.pear.apply(edit valley, at(63, 29)) fails Refusal.same_variety
+
+  // The frost is over this one already, but that's the last reason to be given.
+  expect Tool.peach.apply(edit valley, at(84, 32)) fails Refusal.no_saplings
+  expect valley.saplings == 0 and valley == before
+  expect first_morning(edit valley).2 == 700
+}
+
+test "a grafted sapling is dormant just if it was, and digging it up gives back only itself" {
+  var valley = first_valley_at(opening)
+  (cell, tool, grafted) = each(
+    (at(92, 12), Tool.apple, Tree(at(92, 12), :apple)),
+    (at(69, 26), Tool.pear, Tree.dormant(at(69, 26), :pear)),
+  )
+
+  Tool.peach.apply(edit valley, cell)
+  tool.apply(edit valley, cell)
+  expect valley.saplings == 6 and tree_in(valley, cell) == grafted
+  Tool.clear.apply(edit valley, cell)
+  expect valley.saplings == 7
+}
+
+test "a grafted tree that has grown gives nothing back when it's dug up" {
+  var valley = Valley(1)
+  for tool in [Tool.pear, Tool.clear] { tool.apply(edit valley, low_peach) }
+  expect valley.saplings == 7
+}
+
+test "a pear that stood above the fog can't be grafted in the morning to dodge the frost" {
+  var valley = first_valley_at(day_length - 1)
+  before = copy valley
+  for cell in [at(45, 23), at(54, 20), at(63, 29)] {
+    expect Tool.peach.apply(edit valley, cell) fails Refusal.frosted
+  }
+
+  expect valley == before
+
+  // The frost was 69 cm deep at the first of these, and never came to the second.
+  Tool.apple.apply(edit valley, at(54, 20))
+  Tool.peach.apply(edit valley, at(60, 20))
+  expect valley.harvest().baskets == 562 + 6 + 18
+
+  valley.step()
+  expect Tool.peach.apply(edit valley, at(45, 23)) succeeds
+}
+
+test "a late peach can't dodge the frost by being planted as a pear" {
+  var valley = first_valley_at(first_light - calendar.steps_per_second)
+  Tool.pear.apply(edit valley, at(75, 7))
+  expect Tool.peach.apply(edit valley, at(75, 7)) fails Refusal.frosted
+}
+
+test "no graft leaves a tree more blossom than if it had been that variety since dusk" {
+  set_time_limit(2m)
+  (tool, variety) =
+    each((Tool.peach, Variety.peach), (Tool.apple, Variety.apple), (Tool.pear, Variety.pear))
+  var valley = Valley(1), grafts = 0
+  var all_along = valley.trees.map(tree => Tree(tree.cell, variety, age: tree.age))
+  while valley.tick < day_length - 1 {
+    valley.step()
+    for edit tree in all_along { tree.chill(valley.air.depths[tree.cell]) }
+    if valley.tick % 1000 > 0 { continue }
+    for k, other in all_along {
+      var tried = copy valley
+      if refusal_of(edit tried, tool, other.cell) is not none { continue }
+      expect [0, 1, 2].all(bough => tried.trees[k].blossom[bough] <= other.blossom[bough])
+      grafts += 1
+    }
+  }
+
+  expect grafts > 100
+}
+
 // ## A plain model of the tools
 
 type Kind = hedge(is_young: Bool) | fan | sapling(Variety) | grown(Variety)
@@ -76,7 +228,19 @@ fn Thing.is_near(self, cell: Cell, each_way: Int, in_all: Int) -> Bool {
   max(across, down) <= each_way and across + down <= in_all
 }
 
+// The model's valley has had no frost yet, so none stands in the way.
+fn Model.graft(edit self, position: Int, variety: Variety) -> Refusal? {
+  edit kind = @things[position].kind
+  if kind == :sapling(variety) or kind == :grown(variety) { return :same_variety }
+  if @saplings == 0 { return :no_saplings }
+  kind = if kind is :sapling(_) { :sapling(variety) } else { :grown(variety) }
+  @saplings -= 1
+  none
+}
+
 fn Model.plant(edit self, cell: Cell, cover: Cover, variety: Variety) -> Refusal? {
+  tree = @things.find_where(thing => thing.cell == cell and thing.kind is :sapling(_) | :grown(_))
+  if tree is some(position) { return @graft(position, variety) }
   if cover is :wood | :yard | :water { return :no_soil }
   for thing in @things {
     if thing.cell == cell or (thing.kind is not :hedge(_) and thing.is_near(cell, 2, 3)) {
@@ -149,6 +313,12 @@ test "the tools agree with a plain list of things" (seed: Int) {
     cell = corner + dice.below(10) * columns + dice.below(14)
     expect refusal_of(edit valley, tool, cell) == model.apply(tool, cell, valley.land[cell].cover)
     expect valley.saplings == model.saplings and valley.hedging == model.hedging
+
+    // Few of those cells have a tree, so now and then the newest trees are aimed at too.
+    if dice.below(10) > 0 { continue }
+    tree = valley.trees[valley.trees.size - 1 - dice.below(8)].cell
+    expect refusal_of(edit valley, tool, tree) == model.apply(tool, tree, valley.land[tree].cover)
+    expect valley.saplings == model.saplings
   }
 
   expect Model.of(valley).things.sorted_by(thing => thing.cell)

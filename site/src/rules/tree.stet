@@ -41,6 +41,13 @@ pub fn Tree.dormant(cell: Cell, variety: Variety) -> Tree {
   Tree { cell, variety, age: 0, blossom: [0; bough_count], is_dormant: true }
 }
 
+pub fn Tree.grafted(self, variety: Variety) -> Tree {
+  claim result.variety == variety and result.cell == @cell and result.age == @age
+  claim result.blossom == @blossom and result.is_dormant == @is_dormant
+
+  Tree { ..self, variety }
+}
+
 // Whether it's a sapling that the cold hasn't touched.
 pub fn Tree.is_fresh(self) -> Bool {
   claim result
@@ -54,6 +61,10 @@ pub fn Tree.stature(self) -> Int { 70 + 15 * @age }
 
 pub fn Tree.height_of(self, bough: Bough) -> Int {
   (@variety.lowest + @variety.spacing * bough) * @stature() * (centimeter / 100)
+}
+
+pub fn Tree.has_blossom_below(self, height: Int) -> Bool {
+  any bough in 0..bough_count { @blossom[bough] > 0 and @height_of(bough) < height }
 }
 
 // A pool is colder the deeper one goes, for the first meter. This much cold air above a bough

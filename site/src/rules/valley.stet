@@ -71,15 +71,17 @@ pub type Valley {
   claim every fan in @fans { @land[fan].cover != :yard }
 
   // These hold of all the keeper's work, including any kind that's added later.
-  claim every pub method except [step] { spares_blossom(old @trees, @trees) }
+  claim every pub method except [step, graft] { spares_blossom(old @trees, @trees) }
+  claim every pub method except [step] { spares_all_but_variety(old @trees, @trees) }
   claim every pub method except [step] { spares_air(old self, self) }
   claim every pub method except [step] { @tick == old @tick and @year == old @year }
 
   // No work undoes the frost: it can't make a sapling good again, or add blossom after the night.
-  claim every pub method except [step] { @good_saplings() == old @good_saplings() }
+  claim every pub method except [step] { @good_saplings() <= old @good_saplings() }
+  claim every pub method except [step, graft] { @good_saplings() == old @good_saplings() }
   claim every pub method except [step] {
     if @tick >= first_light {
-      every tree in @trees { (old @trees).has(tree) or tree.living_blossom() == 0 }
+      every tree in @trees { stood_among(old @trees, tree) or tree.living_blossom() == 0 }
     }
   }
 
@@ -131,6 +133,19 @@ pub spec fn spares_blossom(before: [Tree], after: [Tree]) -> Bool {
   every tree in after {
     before.has(tree) or (tree.is_fresh() and every other in before { other.cell != tree.cell })
   }
+}
+
+// The same, except that a tree may have changed its variety.
+pub spec fn spares_all_but_variety(before: [Tree], after: [Tree]) -> Bool {
+  every tree in after {
+    stood_among(before, tree)
+      or (tree.is_fresh() and every other in before { other.cell != tree.cell })
+  }
+}
+
+// Whether it was one of those trees, in the same place and with the same age and blossom.
+spec fn stood_among(before: [Tree], tree: Tree) -> Bool {
+  any other in before { other.grafted(tree.variety) == tree }
 }
 
 // A new hedge mixes away the air in its own cell. No other air is touched, and nor is the frost.
@@ -414,6 +429,8 @@ pub table Refusal  | message: Str {
   too_wet          | "A fan can't stand in water."
   no_hedge         | "There's no hedge here to cut."
   nothing_to_clear | "There's no fruit tree or fan here."
+  same_variety     | "It's already that variety."
+  frosted          | "The frost has already lain where it would blossom. Graft it early next spring."
 }
 
 // These are distances between cells, squared.
@@ -451,6 +468,44 @@ pub fn Valley.plant(edit self, cell: Cell, variety: Variety) {
   if @saplings <= 0 { fail Refusal.no_saplings }
   @trees.push(@sapling(cell, variety))
   @saplings -= 1
+}
+
+// Where the tree in a cell comes in `trees`.
+pub fn Valley.find_tree(self, cell: Cell) -> Int? { @trees.find_where(tree => tree.cell == cell) }
+
+// The sapling is used up for its wood. Living blossom can't be moved to a height that tonight's
+// frost has been above, since it hasn't come through the cold there.
+pub fn Valley.graft(edit self, position: Int, variety: Variety) {
+  proved require 0 <= position < @trees.size
+
+  spec stock = (old @trees)[position]
+  spec frost = (old @air).deepest[stock.cell]
+  spec dodges_frost = any bough: Bough {
+    stock.blossom[bough] > 0 and stock.grafted(variety).height_of(bough) < frost
+  }
+
+  claim fails == (stock.variety == variety or old @saplings == 0 or dodges_frost)
+  claim (fails :same_variety) == (stock.variety == variety)
+  claim (fails :no_saplings) == (stock.variety != variety and old @saplings == 0)
+  claim if fails { identical(self, old self) }
+  claim if succeeds { is_graft(old self, self, stock.cell, variety) }
+
+  grafted = @trees[position].grafted(variety)
+  if @trees[position].variety == variety { fail Refusal.same_variety }
+  if @saplings <= 0 { fail Refusal.no_saplings }
+  if grafted.has_blossom_below(@air.deepest[grafted.cell]) { fail Refusal.frosted }
+  @trees[position] = grafted
+  @saplings -= 1
+}
+
+// The tree in that cell has the new variety, there's one sapling fewer, and nothing else differs.
+pub spec fn is_graft(before: Valley, after: Valley, cell: Cell, variety: Variety) -> Bool {
+  identical(after, Valley { ..before, trees: after.trees, saplings: after.saplings })
+    and after.saplings == before.saplings - 1
+    and after.trees.size == before.trees.size
+    and every k, tree in before.trees {
+      after.trees[k] == if tree.cell == cell { tree.grafted(variety) } else { tree }
+    }
 }
 
 // When all the fans are out, the one that has stood longest is moved. A fan's mast is thin enough
@@ -493,7 +548,7 @@ pub fn Valley.clear(edit self, cell: Cell) {
     return
   }
 
-  position = @trees.find_where(tree => tree.cell == cell) else fail Refusal.nothing_to_clear
+  position = @find_tree(cell) else fail Refusal.nothing_to_clear
   if @trees.remove(position).is_fresh() { @saplings += 1 } else { @uprooted += 1 }
 
   // Either a whole tree has left the figures, or the count is the same and no blossom was gained.

@@ -232,6 +232,36 @@ test "it's the frost's record that counts, and one of just the lowest bough's he
   expect valley.air.depths[1000] == 0 and valley.trees[0].is_dormant == (excess > 0)
 }
 
+test "a graft is refused just if the frost's record is over a living bough, at its new height" {
+  // A pool this deep has taken the apple's boughs below it, and spared the rest.
+  (pool, variety, lowest_living) = each(
+    (0, Variety.peach, 50),
+    (130, Variety.peach, 95),
+    (180, Variety.peach, 140),
+    (0, Variety.pear, 110),
+  )
+
+  excess = each(0, 1)
+  var valley = empty_valley()
+  valley.trees = [Tree(1000, :apple, age: 2)]
+  for _ in 0..2000 { valley.trees[0].chill(pool * grid.centimeter) }
+  valley.air = frost_of(lowest_living * grid.centimeter + excess, 1000)
+  if excess > 0 {
+    expect valley.graft(0, variety) fails Refusal.frosted
+  } else {
+    expect valley.graft(0, variety) succeeds
+  }
+}
+
+test "a tree with no blossom left can be grafted in any frost, and stays bare" {
+  var valley = empty_valley()
+  valley.trees = [Tree(1000, :pear, age: 2)]
+  for _ in 0..1000 { valley.trees[0].chill(9 * meter) }
+  valley.air = frost_of(3 * meter, 1000)
+  valley.graft(0, :peach)
+  expect valley.trees[0].variety == :peach and not valley.trees[0].has_survived()
+}
+
 test "a sapling that's planted in the morning can be dug up again" {
   var valley = empty_valley()
   valley.tick = calendar.sunrise
