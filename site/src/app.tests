@@ -8,8 +8,8 @@ import ./rules/valley { Valley }
 import ./rules/wind { run_to }
 import ./scene/walker
 import ./viewer {
-  brightness, color_of, count_around, is_golden, is_icy, is_lamplit, is_leafy, is_pink, is_woven,
-  open_valley, pass_time, point_at, tap, tint_at,
+  brightness, color_of, count_around, is_creamy, is_golden, is_icy, is_lamplit, is_leafy, is_pink,
+  is_woven, open_valley, pass_time, pixel_of, point_at, tap, tint_at,
 }
 
 with test_tabs
@@ -743,9 +743,146 @@ test "a peach that's planted in the fog just before first light waits for next s
   set_time_limit(10m)
   tab = open_valley_at(calendar.first_light - calendar.steps_per_second)
   tab.click("Peach")
-  tap(tab, vec2(75.0, 7.0))
+
+  // That ground is behind another peach's crown, so a click would be taken for a graft.
+  move_tool_to(tab, 75, 7)
+  tab.press("enter")
   point_at(tab, vec2(75.0, 7.0), above: 1.8)
   expect tab.texts(css(".probe p"))[1] == "Peach sapling, which will bud next spring"
+}
+
+// ## Grafting
+
+const clear_pear = vec2(60.0, 20.0)
+
+fn open_paused() -> BrowserTab {
+  tab = open_valley()
+  tab.click("Pause")
+  tab
+}
+
+fn use_on_crown(tab: BrowserTab, label: Str, tree: Vec2) {
+  tab.click(label)
+  tap(tab, tree, above: 1.8)
+}
+
+fn blossom_shown(tab: BrowserTab) -> Text { tab.texts(css(".probe p"))[1] }
+
+// These are the heights at which a grown pear's three boughs are drawn.
+fn cream_seen(tab: BrowserTab, place: Vec2) -> Int {
+  [1.8, 2.7, 3.6].sum(above => count_around(tab, place, F32(above), is_creamy))
+}
+
+// By the arrow keys, from the valley's top left corner.
+fn move_tool_to(tab: BrowserTab, column: Int, row: Int) {
+  point_at(tab, vec2(0.0, 0.0))
+  tab.focus(css("canvas"))
+  press_times(tab, "down", row)
+  press_times(tab, "right", column)
+}
+
+test "a click on a pear's crown grafts it to a peach, which shows at once and after a reload" {
+  set_time_limit(20m)
+  tab = open_paused()
+  redraw(tab)
+  expect petals_seen(tab, clear_pear) == 0 and cream_seen(tab, clear_pear) > 10
+
+  before = ledger(tab)
+  use_on_crown(tab, "Peach", clear_pear)
+  expect blossom_shown(tab) == "Peach blossom at 0.5 to 1.4 m, 100% alive"
+  expect crop_of(tab, clear_pear) == bearing(24, 5)
+  expect tab.texts(css(".hint b")) == ["7 saplings left."] and figures(tab) == ["99%"]
+  expect ledger(tab) == before and notices(tab).is_empty()
+  redraw(tab)
+  expect count_around(tab, clear_pear, low_bough, is_pink) > 3
+  expect cream_seen(tab, clear_pear) == 0
+
+  reload(tab)
+  expect hint_for(tab, "Peach") == "7 saplings left." and crop_of(tab, clear_pear) == bearing(24, 5)
+  tab.click("Hurry")
+  wait(35s)  // At ten frames a second, hurrying only doubles the speed.
+  expect figures(tab) == ["65%", "58 of 65 trees in bloom"]
+  expect tab.has_text(css(".report"), "That's 580 baskets")
+}
+
+test "the side view follows a graft of a harmed tree, a sapling and a dormant one" {
+  set_time_limit(10m)
+  tab = open_paused()
+  use_on_crown(tab, "Pear", vec2(75, 11))
+  expect blossom_shown(tab) == "Pear blossom at 1.1 to 2.2 m, 95% alive"
+
+  for (place, label, shown) in [
+    (hillside, "Apple", "Apple blossom at 0.6 to 1.3 m, 100% alive"),
+    (vec2(69, 26), "Pear", "Pear sapling, which will bud next spring"),
+  ] {
+    tab.click("Peach")
+    tap(tab, place)
+    use_on_crown(tab, label, place)
+    expect blossom_shown(tab) == shown
+  }
+
+  expect tab.texts(css(".hint b")) == ["3 saplings left."]
+  use_on_crown(tab, "Remove", hillside)
+  expect hint_for(tab, "Peach") == "4 saplings left."
+}
+
+test "with no saplings left, a graft is refused as planting is, unless it's the same variety" {
+  set_time_limit(10m)
+  tab = open_paused()
+  for (column, row) in [
+    (36, 20), (54, 20), (60, 20), (33, 23), (57, 23), (63, 23), (60, 26), (81, 29),
+  ] {
+    use_on_crown(tab, "Peach", vec2(F32(column), F32(row)))
+  }
+
+  expect tab.texts(css(".hint b")) == ["0 saplings left."] and notices(tab).is_empty()
+  use_on_crown(tab, "Apple", vec2(63, 29))
+  expect notices(tab) == ["There are no saplings left. A good harvest earns more."]
+  tab.hover("Pear")  // A notice stays while the pointer is on it.
+  wait(4s)
+  use_on_crown(tab, "Pear", vec2(63, 29))
+  expect notices(tab) == ["It's already that variety."]
+}
+
+test "in the morning, a pear that the fog lay under can't be grafted to a peach" {
+  set_time_limit(10m)
+  tab = open_valley_at(calendar.day_length - 60)
+  use_on_crown(tab, "Peach", vec2(63, 29))
+  expect notices(tab)
+    == ["The frost has already lain where it would blossom. Graft it early next spring."]
+  expect tab.has_text(css(".report"), "That's 562 baskets")
+  expect tab.texts(css(".hint b")) == ["8 saplings left."]
+}
+
+test "Enter grafts a tree from its own cell, and not from the one beside it" {
+  set_time_limit(10m)
+  tab = open_paused()
+  tab.click("Peach")
+  move_tool_to(tab, 61, 20)
+  tab.press("enter")
+  expect notices(tab) == ["There isn't room here."]
+  expect tab.texts(css(".hint b")) == ["8 saplings left."]
+
+  tab.press("left")
+  expect blossom_shown(tab) == "Pear blossom at 1.1 to 2.2 m, 100% alive"
+  tab.press("enter")
+  expect blossom_shown(tab) == "Peach blossom at 0.5 to 1.4 m, 100% alive"
+  expect tab.texts(css(".hint b")) == ["7 saplings left."]
+}
+
+test "a finger's tap on a tree grafts it" {
+  set_time_limit(10m)
+  tab = open_blank_tab()
+  tab.add_gpu()
+  tab.add_touch_screen()
+  tab.resize(800, 450)
+  tab.visit("/")
+  pass_time(tab, 200ms)
+  tab.tap("Apple")
+  (x, y) = pixel_of(clear_pear, above: 3.0)
+  tab.finger_down(css("canvas"), x, y)
+  tab.finger_up()
+  expect blossom_shown(tab) == "Apple blossom at 0.8 to 1.8 m, 100% alive"
 }
 
 // ## The morning wind

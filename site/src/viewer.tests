@@ -29,7 +29,7 @@ pub fn pass_time(tab: BrowserTab, time: Duration) {
 }
 
 // The pixel at which a place in the first valley is drawn, or a point `above` it in the picture.
-fn pixel_of(place: Vec2, above: F32 = 0.0) -> (F64, F64) {
+pub fn pixel_of(place: Vec2, above: F32 = 0.0) -> (F64, F64) {
   view = Viewport(F64(width), F64(height)).camera()
   at = (picture.project(place, Terrain(1).height_at(place)) - view.top_left) / view.size
   (F64(at.x) * F64(width), F64(at.y - above / view.size.y) * F64(height))
@@ -82,6 +82,9 @@ pub fn count_around(
 }
 
 pub fn is_pink(color: TestColor) -> Bool { Int(color.r) > Int(color.g) + 40 and color.b > color.g }
+
+// A pear's blossom is nearly white.
+pub fn is_creamy(color: TestColor) -> Bool { color.r > 150 and color.g > 140 }
 
 pub fn is_icy(color: TestColor) -> Bool { Int(color.b) > Int(color.r) + 70 and color.b > 190 }
 

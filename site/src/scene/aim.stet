@@ -67,7 +67,8 @@ pub fn target(valley: Valley, tool: Tool, point: Vec2) -> Cell? {
   thing = match tool {
     :cut => hedge_at(valley, point)
     :clear => fan_at(valley, point) else tree_at(valley, point)
-    else => none
+    :peach | :apple | :pear => tree_at(valley, point)
+    :hedge | :fan => none
   }
 
   thing else ground_at(valley, point)
@@ -113,6 +114,18 @@ test "the shears go to a hedge from its top, and the spade to a tree from its cr
 
   tree = valley.trees[20].cell
   expect target(valley, :clear, foot_of(valley, tree) - vec2(0.5, 2.5)) == tree
+}
+
+test "a tree's tool goes to a tree from wherever the spade does, and otherwise to the ground" {
+  valley = Valley(1)
+  tool = each(Tool.peach, Tool.apple, Tool.pear)
+  pear = 20 * grid.columns + 60
+  for offset in [vec2(0, 0), vec2(1.5, -1.8), vec2(-1.5, -1.8), vec2(0, -3.6)] {
+    point = foot_of(valley, pear) + offset
+    expect target(valley, tool, point) == pear and target(valley, :clear, point) == pear
+  }
+
+  expect target(valley, tool, foot_of(valley, pear + 1) + vec2(0, 0.1)) == pear + 1
 }
 
 test "the spade tells a fan's mast from the tree beside it" {
