@@ -870,6 +870,18 @@ test "Enter grafts a tree from its own cell, and not from the one beside it" {
   expect tab.texts(css(".hint b")) == ["7 saplings left."]
 }
 
+test "the help and the three trees' hints mention grafting" {
+  set_time_limit(10m)
+  tab = open_paused()
+  for tool in Tool.all {
+    tab.click(tool.label)
+    expect tab.has_text(css(".hint"), "graft") == (tool.variety() is not none)
+  }
+
+  tab.click("Help")
+  expect tab.has_text(css(".help"), "on a tree of another variety to graft it over")
+}
+
 test "a finger's tap on a tree grafts it" {
   set_time_limit(10m)
   tab = open_blank_tab()
@@ -1224,6 +1236,7 @@ test "on a small phone, a windy morning's panels are all clear of each other, an
   tab.resize(width, height)
   wait(200ms)
   tab.click("Shelter")
+  tab.click("Apple")  // This has the longest hint.
   tab.point_at(css("canvas"), peach.0, peach.1)
   expect tab.count(css(".legend, .report, .crop")) == 3
 

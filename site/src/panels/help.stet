@@ -23,6 +23,11 @@ pub view Help() {
       "as the hillsides."
     </p>
     <p>
+      "Use Peach, Apple or Pear on a tree of another variety to graft it over, for one sapling. It "
+      "keeps its age and its living blossom, which moves to the new variety's heights. So it can't be "
+      "done where tonight's fog has already been above that blossom's new place."
+    </p>
+    <p>
       "From the second spring, a morning wind keeps the bees away. It blows from the west, south, east "
       "and north (the top) in turn. Five lanes run 12 cells upwind from each tree, and it loses a tenth "
       "of its fruit for each one that no woodland or grown hedge closes. A new hedge is young and pale: "

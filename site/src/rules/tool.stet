@@ -7,9 +7,9 @@ pub table Tool | label: Str  | hint: Str {
   cut          | "Cut gap"   | "Fog freezes the blossom. Click a hedge to cut a gap and drain it."
   hedge        | "Lay hedge" | "Drag to lay a hedge, which turns cold air aside or dams it."
   fan          | "Fan"       | "A fan mixes away the cold air around it. You have three."
-  peach        | "Peach"     | "Peaches bear the most, and blossom lowest."
-  apple        | "Apple"     | "Apples bear half as much as peaches, and blossom higher."
-  pear         | "Pear"      | "Pears bear the least, and hold their blossom highest."
+  peach        | "Peach"     | "Peaches bear the most, and blossom lowest. Plant or graft one."
+  apple        | "Apple"     | "Apples bear half as much as peaches, and blossom higher. Plant or graft one."
+  pear         | "Pear"      | "Pears bear the least, and hold their blossom highest. Plant or graft one."
   clear        | "Remove"    | "Click a fan or a fruit tree. Only an unharmed sapling can be replanted."
 }
 
