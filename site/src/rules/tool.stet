@@ -1,7 +1,7 @@
 // What the keeper can do to a cell.
 import ./grid { Cell }
 import ./tree { Variety }
-import ./valley { Valley, is_graft, spares_air, spares_all_but_variety, spares_blossom }
+import ./valley { Valley, can_graft, is_graft, spares_air, spares_all_but_variety, spares_blossom }
 
 pub table Tool | label: Str  | hint: Str {
   cut          | "Cut gap"   | "Fog freezes the blossom. Click a hedge to cut a gap and drain it."
@@ -33,6 +33,13 @@ pub fn Tool.apply(self, edit valley: Valley, cell: Cell) {
       is_graft(old valley, valley, cell, variety)
     } else {
       valley.trees == old valley.trees + [valley.sapling(cell, variety)]
+    }
+  }
+
+  // No graft that can be made is refused.
+  claim if @variety() is some(variety) {
+    every tree in old valley.trees {
+      tree.cell != cell or succeeds == can_graft(old valley, tree, variety)
     }
   }
 

@@ -126,3 +126,14 @@ pub fn Tree.next_spring(self) -> Tree {
 
   Tree(@cell, @variety, age: if @has_survived() { min(@age + 1, grown_age) } else { @age })
 }
+
+// A graft leaves no mark. The tree is harmed, bears and grows as any other like it would.
+pub proof fn grafted_fares_alike(stock: Tree, other: Tree, bough: Bough, depth: Size) {
+  require stock.cell == other.cell and stock.age == other.age and stock.blossom == other.blossom
+
+  spec grafted = stock.grafted(other.variety)
+  claim grafted.height_of(bough) == other.height_of(bough)
+  claim grafted.after(bough, depth) == other.after(bough, depth)
+  claim grafted.baskets() == other.baskets() and grafted.next_spring() == other.next_spring()
+  claim if stock.is_dormant == other.is_dormant { identical(grafted, other) }
+}

@@ -479,12 +479,7 @@ pub fn Valley.graft(edit self, position: Int, variety: Variety) {
   proved require 0 <= position < @trees.size
 
   spec stock = (old @trees)[position]
-  spec frost = (old @air).deepest[stock.cell]
-  spec dodges_frost = any bough: Bough {
-    stock.blossom[bough] > 0 and stock.grafted(variety).height_of(bough) < frost
-  }
-
-  claim fails == (stock.variety == variety or old @saplings == 0 or dodges_frost)
+  claim succeeds == can_graft(old self, stock, variety)
   claim (fails :same_variety) == (stock.variety == variety)
   claim (fails :no_saplings) == (stock.variety != variety and old @saplings == 0)
   claim if fails { identical(self, old self) }
@@ -496,6 +491,13 @@ pub fn Valley.graft(edit self, position: Int, variety: Variety) {
   if grafted.has_blossom_below(@air.deepest[grafted.cell]) { fail Refusal.frosted }
   @trees[position] = grafted
   @saplings -= 1
+}
+
+pub spec fn can_graft(valley: Valley, tree: Tree, variety: Variety) -> Bool {
+  frost = valley.air.deepest[tree.cell]
+  tree.variety != variety and valley.saplings > 0 and every bough: Bough {
+    tree.blossom[bough] == 0 or tree.grafted(variety).height_of(bough) >= frost
+  }
 }
 
 // The tree in that cell has the new variety, there's one sapling fewer, and nothing else differs.
