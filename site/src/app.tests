@@ -1,15 +1,14 @@
 import shading { Vec2, direction, vec2 }
 import test_tabs { BrowserTab, css, open_blank_tab, open_tab, wait }
 import ./rules/calendar { Tick }
-import ./rules/save { Game, newly_hedged_valley, save_from_before_wind }
+import ./rules/save { newly_hedged_valley, save_from_before_wind }
 import ./rules/terrain { place_of }
 import ./rules/tool { Tool }
 import ./rules/valley { Valley }
 import ./rules/wind { run_to }
 import ./scene/walker
 import ./viewer {
-  brightness, color_of, count_around, is_creamy, is_golden, is_icy, is_lamplit, is_leafy, is_pink,
-  is_woven, open_valley, pass_time, pixel_of, point_at, tap, tint_at,
+  blossom_shown, brightness, color_of, count_around, hint_for, is_creamy, is_golden, is_icy, is_lamplit, is_leafy, is_pink, is_woven, notices, open_valley, pass_time, pixel_of, point_at, saved_game, tap, tint_at,
 }
 
 with test_tabs
@@ -256,10 +255,6 @@ fn drag_along_row(tab: BrowserTab, row: F32, from: F32, to: F32) {
 fn is_hedged(tab: BrowserTab, place: Vec2) -> Bool {
   point_at(tab, place)
   tab.has_text(css(".probe"), " hedge, with ")
-}
-
-fn notices(tab: BrowserTab) -> List<Text> {
-  tab.texts(css(".toast")).map(text => text.replace(" ×", ""))
 }
 
 const no_hedging = "There's no hedging left until next spring."
@@ -530,16 +525,6 @@ fn reload(tab: BrowserTab) {
   wait(300ms)
 }
 
-fn saved_game(tab: BrowserTab) -> Game {
-  save.read(tab.stored(:local, "valley") else panic("there's no save"))
-    else panic("it's unreadable")
-}
-
-fn hint_for(tab: BrowserTab, label: Str) -> Text {
-  tab.click(label)
-  tab.texts(css(".hint b")).join("")
-}
-
 test "a night that's paused and reloaded is still paused, and has the same morning to the liter" {
   set_time_limit(40m)
   tab = open_valley()
@@ -765,8 +750,6 @@ fn use_on_crown(tab: BrowserTab, label: Str, tree: Vec2) {
   tab.click(label)
   tap(tab, tree, above: 1.8)
 }
-
-fn blossom_shown(tab: BrowserTab) -> Text { tab.texts(css(".probe p"))[1] }
 
 // These are the heights at which a grown pear's three boughs are drawn.
 fn cream_seen(tab: BrowserTab, place: Vec2) -> Int {

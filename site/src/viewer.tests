@@ -1,6 +1,7 @@
 // Helpers for tests that open the page and look at it.
 import shading { Vec2 }
 import test_tabs { BrowserTab, TestColor, css, open_blank_tab, wait }
+import ./rules/save { Game }
 import ./rules/terrain { Terrain }
 import ./scene/camera { Viewport }
 import ./scene/picture
@@ -16,6 +17,20 @@ pub fn open_valley() -> BrowserTab {
   tab.set_frame_rate(10)
   tab.visit("/")
   pass_time(tab, 300ms)
+  tab
+}
+
+// The valley is paused as it opens, and never drawn, which is far quicker.
+pub fn open_undrawn(size: (Int, Int) = (1440, 810), has_touch: Bool = false) -> BrowserTab {
+  tab = open_blank_tab()
+  tab.add_gpu()
+  if has_touch { tab.add_touch_screen() }
+  tab.set_gpu_drawing(false)
+  tab.resize(size.0, size.1)
+  tab.set_frame_rate(10)
+  tab.visit("/")
+  wait(300ms)
+  tab.press("p")
   tab
 }
 
@@ -45,6 +60,22 @@ pub fn tap(tab: BrowserTab, place: Vec2, above: F32 = 0.0) {
   tab.pointer_down()
   tab.pointer_up()
 }
+
+pub fn notices(tab: BrowserTab) -> List<Text> {
+  tab.texts(css(".toast")).map(text => text.replace(" ×", ""))
+}
+
+pub fn saved_game(tab: BrowserTab) -> Game {
+  save.read(tab.stored(:local, "valley") else panic("there's no save"))
+    else panic("it's unreadable")
+}
+
+pub fn hint_for(tab: BrowserTab, label: Str) -> Text {
+  tab.click(label)
+  tab.texts(css(".hint b")).join("")
+}
+
+pub fn blossom_shown(tab: BrowserTab) -> Text { tab.texts(css(".probe p"))[1] }
 
 pub fn color_of(tab: BrowserTab, place: Vec2, above: F32 = 0.0) -> TestColor {
   (x, y) = pixel_of(place, above: above)

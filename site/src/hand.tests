@@ -1,0 +1,66 @@
+// What the pointer and the keys work on. A pixel is in a window of 1440 by 810, unless one is
+// given.
+import test_tabs { BrowserTab, css }
+import ./rules/tree { Variety }
+import ./rules/wind { run_to }
+import ./viewer { hint_for, notices, open_undrawn, saved_game }
+
+with test_tabs
+
+fn use_at(tab: BrowserTab, label: Str, x: F64, y: F64) {
+  tab.click(label)
+  tab.point_at(css("canvas"), x, y)
+  tab.pointer_down()
+  tab.pointer_up()
+}
+
+fn cell(column: Int, row: Int) -> Cell { row * grid.columns + column }
+
+fn variety_at(tab: BrowserTab, column: Int, row: Int) -> Variety? {
+  saved_game(tab).valley.trees.first_where(tree => tree.cell == cell(column, row))?.variety
+}
+
+fn tree_count(tab: BrowserTab) -> Int { saved_game(tab).valley.trees.size }
+
+fn baskets_by_morning(tab: BrowserTab) -> Int {
+  var valley = saved_game(tab).valley
+  run_to(edit valley, 1)
+  valley.harvest().baskets
+}
+
+// ## Trees
+
+test "Peach on a pear's top blossom grafts it" {
+  set_time_limit(10m)
+  tab = open_undrawn()
+  use_at(tab, "Peach", 833.0, 390.0)
+  expect variety_at(tab, 60, 20) == :peach and tree_count(tab) == 65
+  expect hint_for(tab, "Peach") == "7 saplings left." and baskets_by_morning(tab) == 580
+}
+
+test "Remove on a pear's top blossom digs it up, and Apple on the grass well above a peach plants" {
+  set_time_limit(10m)
+  tab = open_undrawn()
+  use_at(tab, "Remove", 755.0, 398.0)
+  expect variety_at(tab, 54, 20) is none and tree_count(tab) == 64 and notices(tab).is_empty()
+  use_at(tab, "Apple", 1100.0, 566.0)
+  expect variety_at(tab, 79, 34) == :apple and tree_count(tab) == 65
+}
+
+test "a click on the grass above a sapling plants another, and doesn't graft it" {
+  set_time_limit(10m)
+  tab = open_undrawn()
+  use_at(tab, "Peach", 1063.0, 458.0)
+  use_at(tab, "Apple", 1063.0, 405.0)
+  expect variety_at(tab, 76, 24) == :peach and variety_at(tab, 76, 20) == :apple
+}
+
+test "a tool on a pear's top blossom leaves the pear behind it alone" {
+  set_time_limit(10m)
+  (label, after) = each(("Apple", some(Variety.apple)), ("Remove", none))
+  tab = open_undrawn()
+  tab.click("New valley")
+  tab.click("Move")
+  use_at(tab, label, 470.0, 521.0)
+  expect variety_at(tab, 33, 35) == after and variety_at(tab, 33, 29) == :pear
+}
