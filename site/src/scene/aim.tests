@@ -1,0 +1,126 @@
+// Compares what the tools are aimed at with what the shader paints, in crowded valleys.
+import random
+import shading { direction }
+import ../rules/calendar { day_length, sunrise }
+import ../rules/snapshot { Snapshot }
+import ../rules/tree { Tree, Variety }
+import ./cast
+import ./figures/figure { Figure, is_painted }
+import ./light { Light }
+import ./walker { Keeper }
+
+// `figures` are the fruit trees, fans and hedges, in the order that they're drawn.
+data View { valley: Valley, light: Light, figures: List<Figure> }
+
+fn view_of(valley: Valley, light: Light) -> View {
+  figures = cast.figures_in(valley, Keeper(valley).walker, [])
+    .filter(figure => figure.shape is :fruit_tree(_) | :fan | :bush(_, _))
+  View { valley, light, figures }
+}
+
+// A patch of trees of every kind, some frosted and some dormant, with hedges and fans among them.
+// The points are scattered over it.
+fn crowd(seed: Int) -> (View, List<Vec2>) {
+  var rng = random.new(seed)
+  bare = Valley(seed)
+  corner = rng.below(grid.rows - 11) * grid.columns + rng.below(grid.columns - 12)
+  var patch = List.filled_by(12 * 12, k => corner + k / 12 * grid.columns + k % 12)
+  rng.shuffle(edit patch)
+
+  var trees = List<Tree>()
+  for cell in patch[..10] {
+    if bare.land[cell].cover.soil == 0 or bare.land[cell].has_hedge { continue }
+    variety = Variety.all[rng.below(3)]
+    var tree = Tree(cell, variety, age: rng.below(3))
+    for _ in 0..rng.below(2) * 1500 { tree.chill(grid.meter * 3 / 2) }
+    trees.push(if rng.below(8) == 0 { Tree.dormant(cell, variety) } else { tree })
+  }
+
+  var valley = Valley.restore(Snapshot { ..bare.snapshot(), trees }) else panic("it's lawful")
+  for k, cell in patch[10..26] {
+    (if k < 3 { Tool.fan } else { Tool.hedge }).apply(edit valley, cell) catch _ { continue }
+  }
+
+  tick = [sunrise / 2, day_length - 600, rng.below(day_length)][seed % 3]
+  points = List.filled_by(1500, k => {
+    offset = vec2(F32(rng.float()) * 4.0 - 2.0, F32(rng.float()) * -8.0 + 1.0)
+    foot_of(valley, patch[k % 13]) + offset
+  })
+
+  (view_of(valley, Light(tick, F32(rng.float()) * 100.0)), points)
+}
+
+fn is_tree(figure: Figure) -> Bool { figure.shape is :fruit_tree(_) }
+
+fn cell_of(figure: Figure) -> Cell? { cell_under(vec2(figure.foot.x, figure.row)) }
+
+// The points of a fine grid that a figure paints.
+fn View.paint_of(self, figure: Figure) -> List<Vec2> {
+  List
+    .filled_by(81 * 150, k => figure.foot + vec2(F32(k % 81 - 40), F32(5 - k / 81)) * 0.05)
+    .filter(point => is_painted(figure, point, @light))
+}
+
+// Whether a tree is surely here: it's painted, or this is close to its trunk, between its boughs.
+fn View.has_tree(self, figure: Figure, point: Vec2) -> Bool {
+  :fruit_tree(tree) = figure.shape else return false
+  at = (point - figure.foot) * vec2(1, -1) / figure.scale
+  is_painted(figure, point, @light)
+    or (at.x.abs() < 0.3 * tree.spread and tree.lowest < at.y < tree.lowest + 2.0 * tree.spacing)
+}
+
+// Whether a point could be a gap in a crown, since no straight line parts it from that paint.
+fn is_amid(crown: [Vec2], point: Vec2) -> Bool {
+  every k in 0..36 {
+    crown.any(paint => (paint - point).dot(direction(F32(k) * 0.1745)) > -0.15)
+  }
+}
+
+// The figure that's foremost at a point, of those that are surely there.
+fn View.foremost(self, point: Vec2, counts: fn(Figure) -> Bool) -> Int? {
+  @figures.find_last_where(
+    figure => counts(figure) and (is_painted(figure, point, @light) or @has_tree(figure, point))
+  )
+}
+
+// The fruit tree or the fan that a tool would change.
+fn View.changed_by(self, tool: Tool, point: Vec2) -> Int? {
+  cell = try target(@valley, tool, point)
+  @figures.find_where(
+    figure => cell_of(figure) == cell
+      and (is_tree(figure) or (figure.shape is :fan and tool == :clear))
+  )
+}
+
+// What each tree and fan paints, and the part of that which is a crown.
+data Paint { all: List<Vec2>, crown: List<Vec2> }
+
+fn View.paints(self) -> List<Paint> {
+  @figures.map(figure => {
+    all = if figure.shape is :bush(_, _) { List<Vec2>() } else { @paint_of(figure) }
+    :fruit_tree(tree) = figure.shape else return Paint { all, crown: [] }
+    Paint {
+      all,
+      crown: all.filter(at => (figure.foot.y - at.y) / figure.scale > tree.lowest - 0.45),
+    }
+  })
+}
+
+fn Paint.is_near(self, point: Vec2) -> Bool { @all.any(paint => (paint - point).length() < 1.0) }
+
+test "Peach, Apple and Pear graft the tree that's pointed at, and never another" {
+  set_time_limit(5m)
+  (view, points) = crowd(each(1..=12))
+  paints = view.paints()
+  for k, point in points {
+    seen = view.foremost(point, figure => figure.shape is not :fan)
+    changed = view.changed_by([Tool.peach, Tool.apple, Tool.pear][k % 3], point)
+    if changed is some(tree) {
+      is_in_gap = tree > (seen else -1) and is_amid(paints[tree].crown, point)
+      is_near_miss = view.foremost(point, _ => true) is none and paints[tree].is_near(point)
+      expect changed == seen or is_in_gap or is_near_miss
+    } else {
+      expect not (seen is some(front) and is_tree(view.figures[front]))
+    }
+  }
+}
