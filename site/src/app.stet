@@ -76,6 +76,7 @@ task play {
     scene.show_shelter(game.valley, commands.shown_shelter)
     graphics.resize_to_display(canvas, most_pixels: most_pixels)
     hand.fit_view(F64(canvas.client_width), F64(canvas.client_height))
+    hand.see_by(scene.light(game.valley))
     scene.draw(canvas, game.valley, hand.viewport.camera(), hand.marker())
   }
 }

@@ -9,10 +9,14 @@ import ./rules/tool { Tool }
 import ./rules/valley { Refusal }
 import ./scene/aim
 import ./scene/camera { Viewport }
+import ./scene/light { Light }
 import ./scene/marker { Marker }
 
 pub var tool = Tool.cut
 pub var viewport = Viewport(1.0, 1.0)
+
+// The light of the last frame, which settles how far the trees have swayed and the blossom opened.
+var light = Light(0, 0.0)
 
 // Where the pointer is, in the picture.
 var point: Vec2? = none
@@ -31,11 +35,15 @@ pub fn fit_view(width: F64, height: F64) {
   if width != @viewport.width or height != @viewport.height { @viewport = Viewport(width, height) }
 }
 
-fn target() -> Cell? { @cursor else aim.target(game.valley, @tool, try @point) }
+pub fn see_by(drawn: Light) { @light = drawn }
+
+fn target() -> Cell? {
+  @cursor else aim.target(game.valley, @light, @tool, try @point)
+}
 
 // The cell that the side view shows: a tree's, if the pointer is on one.
 pub fn inspected() -> Cell? {
-  @cursor else aim.tree_at(game.valley, try @point) else target()
+  @cursor else aim.tree_at(game.valley, @light, try @point) else target()
 }
 
 pub fn marker() -> Marker? {

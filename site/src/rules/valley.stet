@@ -528,7 +528,7 @@ pub fn Valley.place_fan(edit self, cell: Cell) {
   @stirring = fans.stirring(@fans)
 }
 
-fn Valley.is_taken(self, cell: Cell) -> Bool {
+pub fn Valley.is_taken(self, cell: Cell) -> Bool {
   @fans.has(cell) or @trees.any(tree => tree.cell == cell)
 }
 

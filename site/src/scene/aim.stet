@@ -4,7 +4,10 @@ import ../rules/grid { Cell, cell_count, rows }
 import ../rules/terrain { cell_under, place_of }
 import ../rules/tool { Tool }
 import ../rules/valley { Valley }
+import ./cast { Thing }
+import ./light { Light }
 import ./picture { meters }
+import ../rules/calendar
 
 pub fn foot_of(valley: Valley, cell: Cell) -> Vec2 {
   picture.project(place_of(cell), meters(valley.land[cell].ground))
@@ -52,8 +55,25 @@ fn hedge_at(valley: Valley, point: Vec2) -> Cell? {
   nearest(valley, hedges, point, 0.8, 1.6)
 }
 
-pub fn tree_at(valley: Valley, point: Vec2) -> Cell? {
-  nearest(valley, valley.trees.map(tree => tree.cell), point, 1.8, 2.0)
+// A point that's this close to a tree counts, if nothing else is drawn there.
+const near_miss: F32 = 0.7
+
+// The fruit tree or the hedge that's pointed at, as they're drawn in this light.
+fn thing_at(valley: Valley, light: Light, point: Vec2) -> Thing? {
+  near = cast.things_near(valley, point)
+  here = near.filter(thing => thing.figure.covers(point, light))
+  if not here.is_empty() {
+    return here.last_where(thing => thing.figure.shape is not :fan)
+  }
+
+  misses = near.filter_map(thing => (thing, try thing.figure.distance_to(point, light)))
+  (closest, distance) = try misses.min_by(miss => miss.1)
+  if distance <= near_miss { closest } else { none }
+}
+
+pub fn tree_at(valley: Valley, light: Light, point: Vec2) -> Cell? {
+  thing = try thing_at(valley, light, point)
+  if thing.figure.shape is :fruit_tree(_) { thing.cell } else { none }
 }
 
 // A fan is tall and thin, so the trees around it can still be reached.
@@ -63,21 +83,32 @@ fn fan_at(valley: Valley, point: Vec2) -> Cell? {
 }
 
 // The cell that a tool would work on.
-pub fn target(valley: Valley, tool: Tool, point: Vec2) -> Cell? {
-  thing = match tool {
-    :cut => hedge_at(valley, point)
-    :clear => fan_at(valley, point) else tree_at(valley, point)
-    :peach | :apple | :pear => tree_at(valley, point)
-    :hedge | :fan => none
+pub fn target(valley: Valley, light: Light, tool: Tool, point: Vec2) -> Cell? {
+  match tool {
+    :cut | :hedge | :fan => under_stroke(valley, tool, point)
+    :clear => fan_at(valley, point) else tree_or_ground_at(valley, light, point)
+    :peach | :apple | :pear => tree_or_ground_at(valley, light, point)
   }
+}
 
-  thing else ground_at(valley, point)
+// The ground never stands in for a tree or a fan on it, since a hedge may be hiding that one's
+// foot.
+fn tree_or_ground_at(valley: Valley, light: Light, point: Vec2) -> Cell? {
+  thing = thing_at(valley, light, point)
+  if thing is some(seen) and seen.figure.shape is not :bush(_, _) { return seen.cell }
+  ground = try ground_at(valley, point)
+  if valley.is_taken(ground) { thing?.cell } else { ground }
+}
+
+// The cell that a drag works on as it passes a point.
+fn under_stroke(valley: Valley, tool: Tool, point: Vec2) -> Cell? {
+  (if tool == :cut { hedge_at(valley, point) } else { none }) else ground_at(valley, point)
 }
 
 // The cells that a tool passes over as it's dragged from one point to another.
 pub fn swept(valley: Valley, tool: Tool, from: Vec2, to: Vec2) -> List<Cell> {
-  last = target(valley, tool, to) else way_in(valley, to, from) else return []
-  grid.line(target(valley, tool, from) else way_in(valley, from, to) else last, last)
+  last = under_stroke(valley, tool, to) else way_in(valley, to, from) else return []
+  grid.line(under_stroke(valley, tool, from) else way_in(valley, from, to) else last, last)
 }
 
 // The cell at the valley's edge where a line from outside comes in, if it does.
@@ -107,13 +138,15 @@ test "there's nothing to aim at in the sky, or beyond the valley's sides" {
   expect ground_at(valley, vec2(50, -20)) is none and ground_at(valley, vec2(-2, 10)) is none
 }
 
+const moonlit = Light(calendar.sunrise / 2, 0.0)
+
 test "the shears go to a hedge from its top, and the spade to a tree from its crown" {
   valley = Valley(1)
-  cut = target(valley, :cut, foot_of(valley, 46 * grid.columns + 60) - vec2(0, 1.6))
+  cut = target(valley, moonlit, :cut, foot_of(valley, 46 * grid.columns + 60) - vec2(0, 1.6))
   expect cut is some(cell) and valley.land[cell].has_hedge
 
   tree = valley.trees[20].cell
-  expect target(valley, :clear, foot_of(valley, tree) - vec2(0.5, 2.5)) == tree
+  expect target(valley, moonlit, :clear, foot_of(valley, tree) - vec2(0.5, 2.5)) == tree
 }
 
 test "a tree's tool goes to a tree from wherever the spade does, and otherwise to the ground" {
@@ -122,18 +155,22 @@ test "a tree's tool goes to a tree from wherever the spade does, and otherwise t
   pear = 20 * grid.columns + 60
   for offset in [vec2(0, 0), vec2(1.5, -1.8), vec2(-1.5, -1.8), vec2(0, -3.6)] {
     point = foot_of(valley, pear) + offset
-    expect target(valley, tool, point) == pear and target(valley, :clear, point) == pear
+    expect target(valley, moonlit, tool, point) == pear
+      and target(valley, moonlit, :clear, point) == pear
   }
 
-  expect target(valley, tool, foot_of(valley, pear + 1) + vec2(0, 0.1)) == pear + 1
+  // No other crown is near this tree's foot.
+  beside = 29 * grid.columns + 64
+  expect valley.is_taken(beside - 1)
+  expect target(valley, moonlit, tool, foot_of(valley, beside) + vec2(0, 0.1)) == beside
 }
 
 test "the spade tells a fan's mast from the tree beside it" {
   var valley = Valley(1)
   tree = valley.trees[20].cell
   valley.place_fan(tree + 1)
-  expect target(valley, :clear, foot_of(valley, tree) - vec2(0, 2)) == tree
-  expect target(valley, :clear, foot_of(valley, tree + 1) - vec2(0, 5)) == tree + 1
+  expect target(valley, moonlit, :clear, foot_of(valley, tree) - vec2(0, 2)) == tree
+  expect target(valley, moonlit, :clear, foot_of(valley, tree + 1) - vec2(0, 5)) == tree + 1
 }
 
 // The points reach well into the sky, and past both sides.

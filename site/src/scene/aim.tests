@@ -85,7 +85,7 @@ fn View.foremost(self, point: Vec2, counts: fn(Figure) -> Bool) -> Int? {
 
 // The fruit tree or the fan that a tool would change.
 fn View.changed_by(self, tool: Tool, point: Vec2) -> Int? {
-  cell = try target(@valley, tool, point)
+  cell = try target(@valley, @light, tool, point)
   @figures.find_where(
     figure => cell_of(figure) == cell
       and (is_tree(figure) or (figure.shape is :fan and tool == :clear))

@@ -61,6 +61,36 @@ pub fn figures_in(valley: Valley, keeper: Walker, flock: [Walker]) -> List<Figur
   figures
 }
 
+// A fruit tree, a fan or a hedge.
+pub data Thing { cell: Cell, figure: Figure }
+
+// Those that stand close enough to be drawn at a point or near it, in the order that they're drawn.
+pub fn things_near(valley: Valley, point: Vec2) -> List<Thing> {
+  var things = List<Thing>()
+  for tree in valley.trees.filter(tree => is_near(valley, tree.cell, point)) {
+    things.push(Thing { cell: tree.cell, figure: fruit_tree_figure(valley, tree) })
+  }
+
+  for cell in valley.fans.filter(cell => is_near(valley, cell, point)) {
+    things.push(Thing { cell, figure: standing(valley, cell, :fan, fan_scale) })
+  }
+
+  for cell, plot in valley.land {
+    if plot.has_hedge and is_near(valley, cell, point) {
+      things.push(Thing { cell, figure: bush(valley, cell) })
+    }
+  }
+
+  things.sort_by(thing => thing.figure.row)
+  things
+}
+
+// This has over a cell to spare, round the widest tree and the tallest fan.
+fn is_near(valley: Valley, cell: Cell, point: Vec2) -> Bool {
+  offset = aim.foot_of(valley, cell) - point
+  offset.x.abs() < 3.5 and -2.0 < offset.y < 8.5
+}
+
 // The lights that some of those figures carry.
 pub fn glows_of(figures: [Figure]) -> List<Glow> {
   figures.filter_map(figure => match figure.shape {

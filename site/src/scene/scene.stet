@@ -53,6 +53,8 @@ pub fn Scene.show_shelter(edit self, valley: Valley, shown: Spring?) {
   @tint = shown.map(spring => Tint(valley, spring))
 }
 
+pub fn Scene.light(self, valley: Valley) -> Light { Light(valley.tick, F32(@time)) }
+
 pub fn Scene.draw(
   self,
   canvas: HTMLCanvasElement,
@@ -64,7 +66,7 @@ pub fn Scene.draw(
   standing = cast.figures_in(valley, @keeper.walker, @flock)
   figures = gpu.Buffer.of(standing)
   frame = g.Frame.new(canvas)
-  light = Light(valley.tick, F32(@time))
+  light = @light(valley)
   pixel_size = camera.size.y / F32(frame.height)
   lowering = sky.lowering_for(camera.size.x / camera.size.y)
   frame.render_to_screen(black, (edit pass) => {

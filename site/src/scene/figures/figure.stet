@@ -77,9 +77,27 @@ fn Figure.quad(self) -> Quad {
   }
 }
 
+// The pointer is taken to be this small, in the picture's units, whatever the zoom.
+const pinpoint: F32 = 0.001
+
+// Whether a point of the picture is on its paint, or within its outline.
+pub fn Figure.covers(self, point: Vec2, light: Light) -> Bool {
+  @color_at(point, light, pinpoint) is not none
+    or (@distance_to(point, light) is some(distance) and distance <= 0.0)
+}
+
+// How far a point is outside its outline, in the picture's units. Only a fruit tree has one.
+pub fn Figure.distance_to(self, point: Vec2, light: Light) -> F32? {
+  :fruit_tree(tree) = @shape else return none
+  tree.distance_to(@brush_at(point, light, pinpoint), @seed) * @scale
+}
+
+fn Figure.brush_at(self, point: Vec2, light: Light, pixel_size: F32) -> Brush {
+  Brush { at: (point - @foot) * vec2(1, -1) / @scale, edge: pixel_size * 0.7 / @scale, light }
+}
+
 fn Figure.color_at(self, point: Vec2, light: Light, pixel_size: F32) -> Rgba? {
-  at = (point - @foot) * vec2(1, -1) / @scale
-  var brush = Brush { at, edge: pixel_size * 0.7 / @scale, light }
+  var brush = @brush_at(point, light, pixel_size)
   match @shape {
     :bush(spill, is_young) => greenery.paint_bush(edit brush, @seed, is_young, spill, point)
     :oak => greenery.paint_oak(edit brush, @seed)
@@ -94,7 +112,7 @@ fn Figure.color_at(self, point: Vec2, light: Light, pixel_size: F32) -> Rgba? {
   if brush.paint.a < 0.003 { return none }
 
   // Whatever is below the top of the fog fades into the fog that's drawn behind it.
-  sunk = smoothstep(-0.15, 1.1, @fog - at.y) * smoothstep(0.1, 0.9, @fog)
+  sunk = smoothstep(-0.15, 1.1, @fog - brush.at.y) * smoothstep(0.1, 0.9, @fog)
   color =
     light.hazed(brush.paint.rgb() / brush.paint.a, @row).mix(fog.color(light) * 0.8, sunk * 0.4)
   color.opaque() * (brush.paint.a * (1.0 - sunk * 0.42))
