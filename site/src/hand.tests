@@ -64,3 +64,28 @@ test "a tool on a pear's top blossom leaves the pear behind it alone" {
   use_at(tab, label, 470.0, 521.0)
   expect variety_at(tab, 33, 35) == after and variety_at(tab, 33, 29) == :pear
 }
+
+// ## Fans
+
+test "Remove on a fan's blades takes the fan, and Pear reaches the tree behind them" {
+  set_time_limit(10m)
+  tab = open_undrawn()
+  use_at(tab, "Fan", 1035.0, 380.0)
+  expect saved_game(tab).valley.fans == [cell(74, 18)]
+
+  // The side view mustn't show the tree as if that would be dug up.
+  tab.click("Remove")
+  tab.point_at(css("canvas"), 1051.0, 318.0)
+  shows_tree = tab.has_text(css(".probe"), "Peach blossom")
+  use_at(tab, "Remove", 1051.0, 318.0)
+  expect hint_for(tab, "Fan") == "3 spare." and tree_count(tab) == 65 and not shows_tree
+
+  use_at(tab, "Fan", 1035.0, 380.0)
+  use_at(tab, "Pear", 1051.0, 318.0)
+  expect variety_at(tab, 75, 11) == :pear and tab.has_text(css(".probe"), "Pear blossom")
+
+  use_at(tab, "Fan", 1200.0, 400.0)
+  expect saved_game(tab).valley.fans.size == 2
+  use_at(tab, "Remove", 1221.0, 332.0)
+  expect saved_game(tab).valley.fans == [cell(74, 18)] and notices(tab).is_empty()
+}
