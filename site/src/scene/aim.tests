@@ -124,3 +124,23 @@ test "Peach, Apple and Pear graft the tree that's pointed at, and never another"
     }
   }
 }
+
+// A fan paints the whole circle of its blades, as a blur.
+test "Remove takes the tree or the fan that's pointed at, and never another" {
+  set_time_limit(5m)
+  (view, points) = crowd(each(1..=12))
+  paints = view.paints()
+  for point in points {
+    front = view.foremost(point, _ => true)
+    is_hedge = front is some(k) and view.figures[k].shape is :bush(_, _)
+    seen = if is_hedge { view.foremost(point, figure => figure.shape is :fan) } else { front }
+    changed = view.changed_by(:clear, point)
+    if changed is some(thing) {
+      is_in_gap = thing > (front else -1) and is_amid(paints[thing].crown, point)
+      is_near_miss = front is none and paints[thing].is_near(point)
+      expect changed == seen or is_in_gap or is_near_miss
+    } else {
+      expect seen is none
+    }
+  }
+}
