@@ -43,7 +43,7 @@ fn target() -> Cell? {
 
 // The cell that the side view shows: a tree's, if the pointer is on one.
 pub fn inspected() -> Cell? {
-  @cursor else aim.tree_at(game.valley, @light, try @point) else target()
+  @cursor else aim.tree_at(game.valley, @light, @tool, try @point) else target()
 }
 
 pub fn marker() -> Marker? {

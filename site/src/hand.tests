@@ -81,8 +81,10 @@ test "Remove on a fan's blades takes the fan, and Pear reaches the tree behind t
   expect hint_for(tab, "Fan") == "3 spare." and tree_count(tab) == 65 and not shows_tree
 
   use_at(tab, "Fan", 1035.0, 380.0)
+  tab.point_at(css("canvas"), 1051.0, 318.0)
+  expect tab.has_text(css(".probe"), "Peach blossom")
   use_at(tab, "Pear", 1051.0, 318.0)
-  expect variety_at(tab, 75, 11) == :pear and tab.has_text(css(".probe"), "Pear blossom")
+  expect variety_at(tab, 75, 11) == :pear
 
   use_at(tab, "Fan", 1200.0, 400.0)
   expect saved_game(tab).valley.fans.size == 2

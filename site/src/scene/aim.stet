@@ -1,6 +1,7 @@
 // Finds the cell that a point in the picture stands for.
 import shading { Vec2, random, vec2 }
 import ../rules/grid { Cell, cell_count, rows }
+import ../rules/land
 import ../rules/terrain { cell_under, place_of }
 import ../rules/tool { Tool }
 import ../rules/valley { Valley }
@@ -39,63 +40,47 @@ pub fn nearest_ground(valley: Valley, point: Vec2) -> Cell {
     else panic("a column has cells")
 }
 
-// People point at the body of a thing, which is drawn `rise` above its cell.
-fn nearest(valley: Valley, cells: [Cell], point: Vec2, rise: F32, reach: F32) -> Cell? {
-  foot = point + vec2(0, rise)
-  cell = try cells.min_by(cell => (foot_of(valley, cell) - foot).length())
-  if (foot_of(valley, cell) - foot).length() <= reach { cell } else { none }
-}
-
+// People point at the body of a hedge, which is drawn above its cell.
 fn hedge_at(valley: Valley, point: Vec2) -> Cell? {
-  var hedges = List<Cell>()
-  for cell, plot in valley.land {
-    if plot.has_hedge { hedges.push(cell) }
-  }
-
-  nearest(valley, hedges, point, 0.8, 1.6)
+  foot = point + vec2(0, 0.8)
+  cell = try land.hedges_in(valley.land).min_by(cell => (foot_of(valley, cell) - foot).length())
+  if (foot_of(valley, cell) - foot).length() <= 1.6 { cell } else { none }
 }
 
-// A point that's this close to a tree counts, if nothing else is drawn there.
+// A point that's this close to a fruit tree or a fan counts, if nothing else is drawn there.
 const near_miss: F32 = 0.7
 
-// The fruit tree or the hedge that's pointed at, as they're drawn in this light.
-fn thing_at(valley: Valley, light: Light, point: Vec2) -> Thing? {
+// What's pointed at, as things are drawn in this light. Only Remove stops at a fan that's in front
+// of a tree, and only a tree can hide a fan.
+fn thing_at(valley: Valley, light: Light, tool: Tool, point: Vec2) -> Thing? {
   near = cast.things_near(valley, point)
   here = near.filter(thing => thing.figure.covers(point, light))
-  if not here.is_empty() {
-    return here.last_where(thing => thing.figure.shape is not :fan)
+  if here.is_empty() {
+    misses = near.filter_map(thing => (thing, try thing.figure.distance_to(point, light)))
+    (closest, distance) = try misses.min_by(miss => miss.1)
+    return if distance <= near_miss { closest } else { none }
   }
 
-  misses = near.filter_map(thing => (thing, try thing.figure.distance_to(point, light)))
-  (closest, distance) = try misses.min_by(miss => miss.1)
-  if distance <= near_miss { closest } else { none }
+  front = here.last_where(thing => tool == :clear or not thing.is_fan())
+  if front is some(tree) and tree.is_tree() { return tree }
+  here.last_where(thing => thing.is_fan()) else front
 }
 
-pub fn tree_at(valley: Valley, light: Light, point: Vec2) -> Cell? {
-  thing = try thing_at(valley, light, point)
-  if thing.figure.shape is :fruit_tree(_) { thing.cell } else { none }
-}
-
-// A fan is tall and thin, so the trees around it can still be reached.
-fn fan_at(valley: Valley, point: Vec2) -> Cell? {
-  in_line = valley.fans.filter(fan => (foot_of(valley, fan).x - point.x).abs() < 0.9)
-  nearest(valley, in_line, point, 3.2, 3.6)
+pub fn tree_at(valley: Valley, light: Light, tool: Tool, point: Vec2) -> Cell? {
+  thing = try thing_at(valley, light, tool, point)
+  if thing.is_tree() { thing.cell } else { none }
 }
 
 // The cell that a tool would work on.
 pub fn target(valley: Valley, light: Light, tool: Tool, point: Vec2) -> Cell? {
-  match tool {
-    :cut | :hedge | :fan => under_stroke(valley, tool, point)
-    :clear => fan_at(valley, point) else tree_or_ground_at(valley, light, point)
-    :peach | :apple | :pear => tree_or_ground_at(valley, light, point)
-  }
-}
+  if tool is :cut | :hedge | :fan { return under_stroke(valley, tool, point) }
 
-// The ground never stands in for a tree or a fan on it, since a hedge may be hiding that one's
-// foot.
-fn tree_or_ground_at(valley: Valley, light: Light, point: Vec2) -> Cell? {
-  thing = thing_at(valley, light, point)
-  if thing is some(seen) and seen.figure.shape is not :bush(_, _) { return seen.cell }
+  thing = thing_at(valley, light, tool, point)
+  if thing is some(seen) and (seen.is_tree() or (seen.is_fan() and tool == :clear)) {
+    return seen.cell
+  }
+
+  // The ground never stands in for a tree or a fan on it, whose foot may be behind a hedge.
   ground = try ground_at(valley, point)
   if valley.is_taken(ground) { thing?.cell } else { ground }
 }

@@ -5,6 +5,7 @@ import ../rules/calendar { day_length, sunrise }
 import ../rules/snapshot { Snapshot }
 import ../rules/tree { Tree, Variety }
 import ./cast
+import ./figures/fan { hub }
 import ./figures/figure { Figure, is_painted }
 import ./light { Light }
 import ./walker { Keeper }
@@ -61,12 +62,12 @@ fn View.paint_of(self, figure: Figure) -> List<Vec2> {
     .filter(point => is_painted(figure, point, @light))
 }
 
-// Whether a tree is surely here: it's painted, or this is close to its trunk, between its boughs.
-fn View.has_tree(self, figure: Figure, point: Vec2) -> Bool {
-  :fruit_tree(tree) = figure.shape else return false
+// Whether a point is surely in a gap, between a tree's boughs by its trunk, or between a fan's
+// blades.
+fn is_within(figure: Figure, point: Vec2) -> Bool {
   at = (point - figure.foot) * vec2(1, -1) / figure.scale
-  is_painted(figure, point, @light)
-    or (at.x.abs() < 0.3 * tree.spread and tree.lowest < at.y < tree.lowest + 2.0 * tree.spacing)
+  :fruit_tree(tree) = figure.shape else return figure.shape is :fan and (at - hub).length() <= 1.25
+  at.x.abs() < 0.3 * tree.spread and tree.lowest < at.y < tree.lowest + 2.0 * tree.spacing
 }
 
 // Whether a point could be a gap in a crown, since no straight line parts it from that paint.
@@ -79,7 +80,7 @@ fn is_amid(crown: [Vec2], point: Vec2) -> Bool {
 // The figure that's foremost at a point, of those that are surely there.
 fn View.foremost(self, point: Vec2, counts: fn(Figure) -> Bool) -> Int? {
   @figures.find_last_where(
-    figure => counts(figure) and (is_painted(figure, point, @light) or @has_tree(figure, point))
+    figure => counts(figure) and (is_painted(figure, point, @light) or is_within(figure, point))
   )
 }
 
@@ -125,7 +126,6 @@ test "Peach, Apple and Pear graft the tree that's pointed at, and never another"
   }
 }
 
-// A fan paints the whole circle of its blades, as a blur.
 test "Remove takes the tree or the fan that's pointed at, and never another" {
   set_time_limit(5m)
   (view, points) = crowd(each(1..=12))

@@ -64,6 +64,9 @@ pub fn figures_in(valley: Valley, keeper: Walker, flock: [Walker]) -> List<Figur
 // A fruit tree, a fan or a hedge.
 pub data Thing { cell: Cell, figure: Figure }
 
+pub fn Thing.is_tree(self) -> Bool { @figure.shape is :fruit_tree(_) }
+pub fn Thing.is_fan(self) -> Bool { @figure.shape is :fan }
+
 // Those that stand close enough to be drawn at a point or near it, in the order that they're drawn.
 pub fn things_near(valley: Valley, point: Vec2) -> List<Thing> {
   var things = List<Thing>()

@@ -15,8 +15,8 @@ const steel = rgb(0.75, 0.78, 0.8)
 
 pub fn paint(edit brush: Brush, seed: F32) {
   brush.light = brush.light.warmed()
-  brush.fill(brush.from_limb(vec2(0, 0), hub, 0.11, 0.06), steel * 0.7, 0.6 - brush.at.x * 5.0)
-  brush.fill(brush.from_box(vec2(-0.3, -0.05), vec2(0.35, 0.42)), rgb(0.6, 0.1, 0.05), 0.9)
+  brush.fill(from_mast(brush), steel * 0.7, 0.6 - brush.at.x * 5.0)
+  brush.fill(from_base(brush), rgb(0.6, 0.1, 0.05), 0.9)
 
   // A faint disc stands for the blur of the blades.
   blur = smoothstep(blade_length, blade_length - 0.15, (brush.at - hub).length())
@@ -33,6 +33,14 @@ pub fn paint(edit brush: Brush, seed: F32) {
   beacon = 0.75 + 0.25 * sin(brush.light.time * 3.0 + seed * 6.0)
   brush.shine((brush.at - hub).length() - 0.16, beacon_color * beacon)
 }
+
+// How far the brush is from the base, the mast and the circle that the blades sweep.
+pub fn distance_to(brush: Brush) -> F32 {
+  min(min(from_base(brush), from_mast(brush)), (brush.at - hub).length() - blade_length)
+}
+
+fn from_mast(brush: Brush) -> F32 { brush.from_limb(vec2(0, 0), hub, 0.11, 0.06) }
+fn from_base(brush: Brush) -> F32 { brush.from_box(vec2(-0.3, -0.05), vec2(0.35, 0.42)) }
 
 // Spirals of mist wind in toward each fan's foot, from as far as it reaches.
 pub fn draw_swirls(edit pass: g.RenderPass, feet: [Vec2], light: Light) {

@@ -86,10 +86,14 @@ pub fn Figure.covers(self, point: Vec2, light: Light) -> Bool {
     or (@distance_to(point, light) is some(distance) and distance <= 0.0)
 }
 
-// How far a point is outside its outline, in the picture's units. Only a fruit tree has one.
+// How far a point is outside its outline, in the picture's units. Fruit trees and fans have one.
 pub fn Figure.distance_to(self, point: Vec2, light: Light) -> F32? {
-  :fruit_tree(tree) = @shape else return none
-  tree.distance_to(@brush_at(point, light, pinpoint), @seed) * @scale
+  brush = @brush_at(point, light, pinpoint)
+  match @shape {
+    :fruit_tree(tree) => tree.distance_to(brush, @seed) * @scale
+    :fan => fan.distance_to(brush) * @scale
+    else => none
+  }
 }
 
 fn Figure.brush_at(self, point: Vec2, light: Light, pixel_size: F32) -> Brush {
