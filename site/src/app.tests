@@ -8,7 +8,7 @@ import ./rules/valley { Valley }
 import ./rules/wind { run_to }
 import ./scene/walker
 import ./viewer {
-  blossom_shown, brightness, color_of, count_around, hint_for, is_creamy, is_golden, is_icy, is_lamplit, is_leafy, is_pink, is_woven, notices, open_valley, pass_time, pixel_of, point_at, saved_game, tap, tint_at,
+  blossom_shown, brightness, color_of, count_around, hint_for, is_creamy, is_golden, is_icy, is_lamplit, is_leafy, is_pink, is_woven, notices, open_valley, pass_time, pixel_of, point_at, reload, saved_game, tap, tint_at,
 }
 
 with test_tabs
@@ -519,11 +519,6 @@ test "the side view shows a hedge that runs down the valley for longer than the 
 }
 
 // ## Saving
-
-fn reload(tab: BrowserTab) {
-  tab.reload()
-  wait(300ms)
-}
 
 test "a night that's paused and reloaded is still paused, and has the same morning to the liter" {
   set_time_limit(40m)

@@ -1,9 +1,11 @@
 // What the pointer and the keys work on. A pixel is in a window of 1440 by 810, unless one is
 // given.
 import test_tabs { BrowserTab, css }
+import ./rules/land
 import ./rules/tree { Variety }
+import ./rules/valley { Valley }
 import ./rules/wind { run_to }
-import ./viewer { hint_for, notices, open_undrawn, saved_game }
+import ./viewer { blossom_shown, hint_for, notices, open_undrawn, reload, saved_game }
 
 with test_tabs
 
@@ -90,4 +92,55 @@ test "Remove on a fan's blades takes the fan, and Pear reaches the tree behind t
   expect saved_game(tab).valley.fans.size == 2
   use_at(tab, "Remove", 1221.0, 332.0)
   expect saved_game(tab).valley.fans == [cell(74, 18)] and notices(tab).is_empty()
+}
+
+// ## Cutting gaps
+
+fn cells_cut(tab: BrowserTab) -> List<Cell> {
+  now = saved_game(tab).valley.land
+  land.hedges_in(Valley(1).land).filter(hedge => not now[hedge].has_hedge)
+}
+
+fn drag(tab: BrowserTab, from: (F64, F64), to: (F64, F64)) {
+  tab.point_at(css("canvas"), from.0, from.1)
+  tab.pointer_down()
+  tab.point_at(css("canvas"), to.0, to.1)
+  tab.pointer_up()
+}
+
+fn touch(tab: BrowserTab, x: F64, y: F64) {
+  tab.finger_down(css("canvas"), x, y)
+  tab.finger_up()
+}
+
+test "with Cut gap, a tap on a pear shows it, a swipe from it moves the view, and neither cuts" {
+  set_time_limit(10m)
+  tab = open_undrawn(size: (390, 800), has_touch: true)
+  touch(tab, 270.0, 458.0)
+  expect blossom_shown(tab) == "Pear blossom at 1.1 to 2.2 m, 100% alive"
+  expect cells_cut(tab).is_empty() and notices(tab).is_empty()
+
+  tab.finger_down(css("canvas"), 270.0, 458.0)
+  tab.finger_move(css("canvas"), 40.0, 458.0)
+  tab.finger_up()
+  expect cells_cut(tab).is_empty() and baskets_by_morning(tab) == 562
+
+  // The pear has come along with the finger.
+  tab.tap("Remove")
+  touch(tab, 40.0, 458.0)
+  expect variety_at(tab, 60, 20) is none
+}
+
+test "a mouse's drag from a pear cuts nothing, and one from a hedge cuts on behind a pear" {
+  set_time_limit(10m)
+  tab = open_undrawn()
+  drag(tab, (838.0, 405.0), (500.0, 500.0))
+  expect cells_cut(tab).is_empty()
+
+  reload(tab)
+  drag(tab, (700.0, 422.0), (795.0, 416.0))
+  cut = cells_cut(tab)
+  expect every column in 50..=57 { cut.has(cell(column, 18)) }
+  columns = cut.map(grid.column_of).sorted()
+  expect every k in 1..columns.size { columns[k] - columns[k - 1] <= 1 }
 }

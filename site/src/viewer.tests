@@ -34,6 +34,11 @@ pub fn open_undrawn(size: (Int, Int) = (1440, 810), has_touch: Bool = false) -> 
   tab
 }
 
+pub fn reload(tab: BrowserTab) {
+  tab.reload()
+  wait(300ms)
+}
+
 // Drawing in software is slow, so only the last frame is drawn.
 pub fn pass_time(tab: BrowserTab, time: Duration) {
   tab.set_gpu_drawing(false)
