@@ -144,3 +144,19 @@ test "Remove takes the tree or the fan that's pointed at, and never another" {
     }
   }
 }
+
+// A click cuts round the target, and a drag cuts only if it starts where the target is a hedge.
+test "Cut gap has nothing to cut from a tree, and has a hedge from any that's in view" {
+  set_time_limit(5m)
+  (view, points) = crowd(each(1..=12))
+  paints = view.paints()
+  for point in points {
+    seen = view.foremost(point, figure => figure.shape is not :fan) else continue
+    aimed = target(view.valley, view.light, :cut, point)
+    if is_tree(view.figures[seen]) {
+      expect aimed is none
+    } else if not paints[seen..].any(paint => is_amid(paint.crown, point)) {
+      expect aimed is some(cell) and view.valley.land[cell].has_hedge
+    }
+  }
+}
