@@ -119,7 +119,8 @@ pub fn press_key(event: KeyEvent) {
 
 fn nudge(across: Int, down: Int) {
   shown = @viewport.camera()
-  from = target() else aim.nearest_ground(game.valley, shown.top_left + shown.size * vec2(0.5, 0.6))
+  middle = shown.top_left + shown.size * vec2(0.5, 0.6)
+  from = target() else inspected() else aim.nearest_ground(game.valley, middle)
   @cursor = grid.cell_at(grid.column_of(from) + across, grid.row_of(from) + down) else from
 }
 

@@ -71,8 +71,9 @@ pub fn tree_at(valley: Valley, light: Light, tool: Tool, point: Vec2) -> Cell? {
   if thing.is_tree() { thing.cell } else { none }
 }
 
-// The cell that a tool would work on.
+// The cell that a tool would work on. Cut gap has none on a tree, since it cuts all round its cell.
 pub fn target(valley: Valley, light: Light, tool: Tool, point: Vec2) -> Cell? {
+  if tool == :cut and tree_at(valley, light, tool, point) is not none { return none }
   if tool is :cut | :hedge | :fan { return under_stroke(valley, tool, point) }
 
   thing = thing_at(valley, light, tool, point)
@@ -85,7 +86,7 @@ pub fn target(valley: Valley, light: Light, tool: Tool, point: Vec2) -> Cell? {
   if valley.is_taken(ground) { thing?.cell } else { ground }
 }
 
-// The cell that a drag works on as it passes a point.
+// The cell that a drag works on as it passes a point, even behind a tree.
 fn under_stroke(valley: Valley, tool: Tool, point: Vec2) -> Cell? {
   (if tool == :cut { hedge_at(valley, point) } else { none }) else ground_at(valley, point)
 }
