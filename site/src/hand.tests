@@ -144,3 +144,31 @@ test "a mouse's drag from a pear cuts nothing, and one from a hedge cuts on behi
   columns = cut.map(grid.column_of).sorted()
   expect every k in 1..columns.size { columns[k] - columns[k - 1] <= 1 }
 }
+
+// ## A view that moves under the pointer
+
+test "after a zoom by key, Enter digs up the tree that's now under the mouse" {
+  set_time_limit(10m)
+  tab = open_undrawn()
+  tab.press("7")
+  tab.focus(css("canvas"))
+  tab.point_at(css("canvas"), 965.0, 590.0)
+  tab.press("+")
+  tab.press("enter")
+  expect variety_at(tab, 69, 35) == :peach and variety_at(tab, 60, 26) is none
+}
+
+test "a click that starts on a tree works on that tree, whichever keys are pressed meanwhile" {
+  set_time_limit(10m)
+  tab = open_undrawn()
+  for label in ["Cut gap", "Remove"] {
+    tab.click(label)
+    tab.point_at(css("canvas"), 838.0, 405.0)
+    tab.pointer_down()
+    for key in ["up", "+"] { tab.press(key) }
+    tab.pointer_up()
+    tab.press("0")
+  }
+
+  expect cells_cut(tab).is_empty() and variety_at(tab, 60, 20) is none and tree_count(tab) == 64
+}
