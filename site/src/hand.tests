@@ -1,6 +1,6 @@
 // What the pointer and the keys work on. A pixel is in a window of 1440 by 810, unless one is
 // given.
-import test_tabs { BrowserTab, css }
+import test_tabs { BrowserTab, css, wait }
 import ./rules/land
 import ./rules/tree { Variety }
 import ./rules/valley { Valley }
@@ -171,4 +171,34 @@ test "a click that starts on a tree works on that tree, whichever keys are press
   }
 
   expect cells_cut(tab).is_empty() and variety_at(tab, 60, 20) is none and tree_count(tab) == 64
+}
+
+type ViewChange = key(Str) | wheel(F64) | resize(Int) | drag
+
+test "however the view moves, the tool is on what's under the mouse" {
+  set_time_limit(10m)
+  tab = open_undrawn()
+  tab.press("7")
+  tab.focus(css("canvas"))
+
+  // The drag runs into the valley's edge, so the picture slips under the mouse.
+  changes: List<ViewChange> = [
+    :drag, :key("+"), :key("+"), :key("-"), :wheel(900.0), :wheel(-300.0), :key("0"), :resize(1100),
+  ]
+
+  for change in changes {
+    tab.point_at(css("canvas"), 720.0, 405.0)
+    match change {
+      :key(key) => tab.press(key)
+      :wheel(turn) => tab.scroll_by(css("canvas"), 0.0, turn)
+      :resize(width) => tab.resize(width, 810)
+      :drag => drag(tab, (1100.0, 590.0), (720.0, 405.0))
+    }
+
+    wait(200ms)
+    shown = tab.texts(css(".probe p"))
+    tab.point_at(css("canvas"), 600.0, 300.0)
+    tab.point_at(css("canvas"), 720.0, 405.0)
+    expect not shown.is_empty() and shown == tab.texts(css(".probe p"))
+  }
 }
