@@ -18,8 +18,12 @@ pub var viewport = Viewport(1.0, 1.0)
 // The light of the last frame, which settles how far the trees have swayed and the blossom opened.
 var light = Light(0, 0.0)
 
-// Where the pointer is, in the picture.
-var point: Vec2? = none
+// Where the pointer was last pressed, or has drawn a stroke to, in the picture.
+var pressed: Vec2? = none
+
+// The pixel that a mouse rests on, while no button is down. The picture can move under it.
+var hovered: (F64, F64)? = none
+live point = if @hovered is some((x, y)) { some(@viewport.point_under(x, y)) } else { @pressed }
 
 // The cell that the arrow keys have chosen. It counts until the pointer is used again.
 var cursor: Cell? = none
@@ -56,7 +60,7 @@ pub fn marker() -> Marker? {
 
 pub fn press(event: PointerEvent) {
   @pointers.press(event)
-  (@point, @cursor) = (@viewport.point_under(event.x, event.y), none)
+  (@pressed, @hovered, @cursor) = (@viewport.point_under(event.x, event.y), none, none)
   is_stroke = event.button == 0 and @pointers.count() == 1 and can_start_stroke()
   @stroke_tool = if is_stroke { @tool } else { none }
   @has_stroke_run_out = false
@@ -68,21 +72,23 @@ fn can_start_stroke() -> Bool {
 }
 
 pub fn move(event: PointerEvent) {
-  at = @viewport.point_under(event.x, event.y)
-  if @pointers.count() == 0 { (@point, @cursor) = (at, none) }
+  if @pointers.count() == 0 { (@hovered, @cursor) = ((event.x, event.y), none) }
 
   // While a press may still be a tap, the point stays where a stroke would start.
   motion = @pointers.move(event) else return
-  if @stroke_tool is some(held) and @point is some(from) {
-    stroke(held, from, at)
-    @point = at
+  if @stroke_tool is some(held) and @pressed is some(from) {
+    to = @viewport.point_under(event.x, event.y)
+    stroke(held, from, to)
+    @pressed = to
   } else {
     @viewport.follow(motion)
   }
 }
 
 pub fn lift(event: PointerEvent) {
+  @cursor = none
   if @pointers.lift(event) and event.button == 0 { use_tool() } else { game.save_work() }
+  if not event.touch { @hovered = (event.x, event.y) }
 }
 
 pub fn cancel(event: PointerEvent) {
@@ -92,7 +98,7 @@ pub fn cancel(event: PointerEvent) {
 
 // A finger leaves as soon as it's lifted, and the side view should stay where it tapped.
 pub fn leave(event: PointerEvent) {
-  if not event.touch { @point = none }
+  if not event.touch { (@pressed, @hovered) = (none, none) }
 }
 
 pub fn turn_wheel(event: PointerEvent) {
