@@ -1,0 +1,31 @@
+import test_tabs { BrowserTab, css }
+import ../viewer { open_undrawn }
+
+with test_tabs
+
+fn expect_buttons_in_reach(tab: BrowserTab, width: Int, height: Int) {
+  boxes = tab.bounding_boxes(css(".tools button"))
+  expect boxes.size == 12
+  for k, box in boxes {
+    expect box.x >= 0.0 and box.x + box.width <= F64(width)
+    expect box.y >= 0.0 and box.y + box.height <= F64(height)
+    expect not boxes[..k].any(other => other.overlaps(box))
+  }
+}
+
+test "on phones and a tablet, held either way, Help and New valley can be tapped" {
+  set_time_limit(10m)
+  tab = open_undrawn(size: (390, 800), has_touch: true)
+  for (width, height) in [
+    (844, 390), (852, 393), (915, 412), (932, 430), (834, 1194), (320, 568), (568, 320),
+  ] {
+    tab.resize(width, height)
+    expect_buttons_in_reach(tab, width, height)
+    tab.tap("Help")
+    expect tab.is_visible("How to keep an orchard")
+    tab.tap("Back to the valley")
+    tab.tap("New valley")
+    expect tab.is_visible("Move to a new valley?")
+    tab.tap("Cancel")
+  }
+}
