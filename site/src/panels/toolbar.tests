@@ -29,3 +29,22 @@ test "on phones and a tablet, held either way, Help and New valley can be tapped
     tab.tap("Cancel")
   }
 }
+
+// The style sheet's layouts change at round numbers, so it tries those and a pixel more.
+test "at any size from 320 by 568 up, each button is in reach, fits its label and fits a finger" {
+  set_time_limit(20m)
+  tab = open_undrawn(has_touch: each(true, false))
+  for round in 320..=1600 by 20 {
+    for (width, height) in [(round, 568), (round + 1, if round < 568 { 900 } else { 320 })] {
+      tab.resize(width, height)
+      expect_buttons_in_reach(tab, width, height)
+
+      labels = tab.bounding_boxes(css(".tools button span"))
+      for k, box in tab.bounding_boxes(css(".tools button")) {
+        expect box.width >= 44.0 and box.height >= 44.0
+        label = labels.get(k) else continue
+        expect label.width <= box.width and label.y + label.height <= box.y + box.height
+      }
+    }
+  }
+}
