@@ -38,8 +38,8 @@ main > footer {
 
 .hint { margin: 0 0.5rem; padding: 0.1rem 0.7rem; border-radius: 1rem; background: #0b132999; text-align: center; }
 .hint b { color: var(--lantern); font-weight: 600; white-space: nowrap; }
-.tools { display: flex; gap: 2px; padding: 4px; pointer-events: auto; }
-.tools button { color: var(--ink); }
+.tools { display: flex; gap: 2px; max-width: 100vw; padding: 4px; pointer-events: auto; }
+.tools button { min-width: 44px; min-height: 44px; color: var(--ink); }
 .tools button[aria-pressed="true"] { background: #ffcf8026; box-shadow: inset 0 0 0 1px var(--lantern); }
 .tool-peach svg { color: #ff7fa4; }
 .tool-apple svg { color: #ffc9d4; }
@@ -88,13 +88,13 @@ dialog, .toast { background: #131d38; }
 .probe .wood { stroke: #7a5a44; stroke-width: 2; stroke-linecap: round; }
 .probe .flowers { stroke: var(--blossom); stroke-width: 5; stroke-linecap: round; }
 
-/* In a narrower window there's no room for it beside the toolbar. */
-@media (max-width: 1380px) {
+/* In a narrower window there's no room for it beside the toolbar, which is wider on a touch screen. */
+@media (max-width: 1430px), (pointer: coarse) and (max-width: 1510px) {
   .probe { top: 7.8rem; bottom: auto; }
 }
 
-@media (max-width: 820px) {
-  .tools button { flex-direction: column; gap: 0; height: auto; padding: 0.25rem 0.3rem; font-size: 0.72rem; }
+@media (max-width: 1000px) {
+  .tools button { flex: 0 1 auto; flex-direction: column; gap: 0; height: auto; padding: 0 0.2rem; font-size: 0.72rem; line-height: 1.15; white-space: normal; }
 }
 
 /* On a phone that's held sideways, the panels shrink to stay above the toolbar. */
@@ -111,8 +111,8 @@ dialog, .toast { background: #131d38; }
   canvas { height: calc(100% - 6.4rem); }
   main > footer { inset: auto 0 0; }
   .hint { font-size: 0.72rem; }
-  .tools { flex-wrap: wrap; justify-content: center; align-content: center; width: 100%; height: 6.4rem; border-radius: 0; }
-  .tools button { flex: 1 1 auto; }
+  .tools { flex-wrap: wrap; justify-content: center; align-content: center; gap: 2px 0; width: 100%; height: 6.4rem; border-radius: 0; }
+  .tools button { flex: 1 1 0; padding: 0; font-size: 0.68rem; }
   .tools hr { flex-basis: 100%; height: 0; margin: 0; }
   .almanac, .ledger, .probe { width: calc(50% - 0.6rem); font-size: 0.68rem; }
   .almanac, .ledger { top: 0.4rem; padding: 0.4rem 0.5rem; }

@@ -1,4 +1,4 @@
-import test_tabs { BrowserTab, css }
+import test_tabs { BrowserTab, css, wait }
 import ../viewer { open_undrawn }
 
 with test_tabs
@@ -24,9 +24,11 @@ test "on phones and a tablet, held either way, Help and New valley can be tapped
     tab.tap("Help")
     expect tab.is_visible("How to keep an orchard")
     tab.tap("Back to the valley")
+    wait(1s)  // Any sooner, and a tap in the same place would be taken for a double tap.
     tab.tap("New valley")
     expect tab.is_visible("Move to a new valley?")
     tab.tap("Cancel")
+    wait(1s)
   }
 }
 
