@@ -202,3 +202,73 @@ test "however the view moves, the tool is on what's under the mouse" {
     expect not shown.is_empty() and shown == tab.texts(css(".probe p"))
   }
 }
+
+// ## The keyboard
+
+fn press_all(tab: BrowserTab, keys: [Str]) {
+  for key in keys { tab.press(key) }
+}
+
+fn tab_to(tab: BrowserTab, label: Str) {
+  for _ in 0..30 {
+    if tab.is_focused(label) { return }
+    tab.press("tab")
+  }
+
+  panic("Tab doesn't reach it")
+}
+
+// At the opening zoom, a pear is at this pixel.
+fn is_zoomed_out(tab: BrowserTab) -> Bool {
+  tab.point_at(css("canvas"), 1215.0, 485.0)
+  tab.has_text(css(".probe"), "Pear blossom")
+}
+
+test "with no click on the picture, Left, Left and Enter place a fan, and + zooms in" {
+  set_time_limit(10m)
+  tab = open_undrawn()
+  if each(true, false) { tab.click("Fan") } else { tab.press("3") }
+  press_all(tab, ["left", "left", "enter"])
+  expect saved_game(tab).valley.fans == [cell(50, 23)]
+  tab.press("+")
+  expect not is_zoomed_out(tab)
+}
+
+test "once the help is closed by its button, Enter doesn't open it again" {
+  set_time_limit(10m)
+  tab = open_undrawn()
+  for label in ["Fan", "Help", "Back to the valley"] { tab.click(label) }
+  tab.press("enter")
+  expect tab.count(css(".help")) == 0
+  press_all(tab, ["left", "enter"])
+  expect tab.count(css(".help")) == 0 and saved_game(tab).valley.fans.size == 1
+}
+
+test "Enter and Space press a button that Tab has reached, and use no tool" {
+  set_time_limit(10m)
+  tab = open_undrawn()
+  press_all(tab, ["3", "left"])
+  tab_to(tab, "Hurry")
+  for (key, is_hurrying) in [("enter", "true"), ("space", "false")] {
+    tab.press(key)
+    expect tab.attribute("Hurry", "aria-pressed") == is_hurrying
+    expect tab.texts(css(".hint b")) == ["3 spare."]
+  }
+}
+
+test "while a dialog is open, no key moves the tool or the view, or uses the tool" {
+  set_time_limit(10m)
+  (key, close) = each(("?", "Back to the valley"), ("n", "Cancel"))
+  tab = open_undrawn()
+  tab.set_storage_full(true)
+  press_all(tab, ["p", "p", "3", "left", key, "left", "left", "+"])
+
+  // A notice can be dismissed over a dialog, which may leave the focus outside it.
+  tab.set_storage_full(false)
+  tab.click(css(".toast button"))
+  press_all(tab, ["left", "left", "+"])
+  tab.click(close)
+  expect tab.texts(css(".hint b")) == ["3 spare."]
+  press_all(tab, ["left", "enter"])
+  expect saved_game(tab).valley.fans == [cell(50, 23)] and is_zoomed_out(tab)
+}
