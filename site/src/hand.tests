@@ -2,6 +2,7 @@
 // given.
 import test_tabs { BrowserTab, css, wait }
 import ./rules/land
+import ./rules/tool { Tool }
 import ./rules/tree { Variety }
 import ./rules/valley { Valley }
 import ./rules/wind { run_to }
@@ -271,4 +272,35 @@ test "while a dialog is open, no key moves the tool or the view, or uses the too
   expect tab.texts(css(".hint b")) == ["3 spare."]
   press_all(tab, ["left", "enter"])
   expect saved_game(tab).valley.fans == [cell(50, 23)] and is_zoomed_out(tab)
+}
+
+type Way = mouse | finger | keyboard
+
+test "after any button, however it's used, the keys work the valley and press no button" {
+  set_time_limit(20m)
+  way = each(Way.mouse, Way.finger, Way.keyboard)
+  tab = open_undrawn(has_touch: way == :finger)
+  labels = ["Shelter", "Pause", "Hurry", "New valley", "Help"] + Tool.all.map(tool => tool.label)
+  for k, label in labels {
+    match way {
+      :mouse => tab.click(label)
+      :finger => tab.tap(label)
+      :keyboard => {
+        tab_to(tab, label)
+        tab.press("enter")
+      }
+    }
+
+    if tab.count(css("dialog")) > 0 { tab.press("escape") }
+    tab.press("+")
+    expect not is_zoomed_out(tab)
+    press_all(tab, ["0", "2"])
+    expect is_zoomed_out(tab)
+
+    lit = tab.count(css(`[aria-pressed="true"]`))
+    tab.point_at(css("canvas"), 1100.0 + 14.0 * F64(k), 400.0)
+    press_all(tab, ["down", "enter"])
+    expect tab.texts(css(".hint b")) == ["{59 - k} lengths left."]
+    expect tab.count(css(`[aria-pressed="true"]`)) == lit and tab.count(css("dialog")) == 0
+  }
 }
