@@ -13,7 +13,7 @@
 }
 
 html, body { height: 100%; margin: 0; overflow: hidden; background: #0b1226; }
-main { color: var(--ink); }
+main { color: var(--ink); outline: none; }
 canvas { position: fixed; inset: 0; width: 100%; height: 100%; touch-action: none; cursor: crosshair; }
 
 .panel {

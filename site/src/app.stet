@@ -81,12 +81,24 @@ task play {
   }
 }
 
+fn press_key(event: KeyEvent) {
+  if @keys.press(event, commands.all) is some(order) {
+    commands.run(order)
+  } else if not commands.is_dialog_open {
+    hand.press_key(event)
+  }
+}
+
+// A button that's clicked or tapped doesn't keep the focus, or Enter would press it again.
+fn keep_focus_off_button(event: PointerEvent) {
+  event.prevent_default()
+  Window.focus("page")
+}
+
 view Page() {
-  <main
-    class="dark"
-    on.keydown={if @keys.press(event, commands.all) is some(order) { commands.run(order) }}
-  >
+  <main id="page" class="dark" tabindex="-1" on.keydown={press_key(event)}>
     <canvas
+      id={hand.picture_id}
       role="application"
       tabindex="0"
       aria-label="An orchard valley by moonlight, where cold air pools behind the hedges as fog. The arrow keys move your tool, Enter uses it, and plus and minus zoom."
@@ -98,7 +110,7 @@ view Page() {
       on.pointerleave={hand.leave(event)}
       on.wheel={hand.turn_wheel(event)}
       on.contextmenu={event.prevent_default()}
-      on.keydown={hand.press_key(event)}
+      on.keydown={hand.press_key_in_picture(event)}
     ></canvas>
     if @has_gpu == false {
       <p class="notice">"This page needs WebGPU."</p>
@@ -106,7 +118,7 @@ view Page() {
       <Almanac/>
       <Ledger/>
       if hand.inspected() is some(cell) { <Probe cell={cell}/> }
-      <Toolbar/>
+      <Toolbar on.mousedown={keep_focus_off_button(event)}/>
     }
     if commands.shows_help { <Help/> }
     <dialog.ConfirmDialog/>

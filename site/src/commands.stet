@@ -9,6 +9,7 @@ import ./rules/valley { Spring }
 pub type Order = choose(Tool) | shelter | pause | hurry | new_valley | help
 
 pub var shows_help = false
+pub live is_dialog_open = @shows_help or offer_new_valley.running
 
 // The spring whose shelter tints the ground.
 pub var shown_shelter: Spring? = none

@@ -108,22 +108,41 @@ pub fn turn_wheel(event: PointerEvent) {
 
 // ## The keyboard
 
-// The arrows move the tool about, Enter or Space uses it, and +, - and 0 zoom.
+pub const picture_id = "picture"
+
+// The arrows move the tool about, and +, - and 0 zoom, wherever on the page the focus is.
 pub fn press_key(event: KeyEvent) {
+  // These are the browser's, as for going back.
+  if (event.alt or event.meta) and event.key.starts_with("Arrow") { return }
   match event.key {
     "ArrowLeft" => nudge(-1, 0)
     "ArrowRight" => nudge(1, 0)
     "ArrowUp" => nudge(0, -1)
     "ArrowDown" => nudge(0, 1)
-    "Enter" | " " => use_tool()
-    else => @viewport.follow(gestures.key(event, @viewport.width, @viewport.height) else return)
+
+    // With nothing in focus, a stray Space shouldn't dig up whatever the mouse is resting on.
+    "Enter" | " " if event.target_is_self and @cursor is not none => use_tool()
+    else => {
+      anywhere = KeyEvent { ..event, target_is_self: true }
+      @viewport.follow(gestures.key(anywhere, @viewport.width, @viewport.height) else return)
+    }
   }
 
   if @cursor is some(cell) { @viewport.bring_into_view(aim.foot_of(game.valley, cell)) }
   event.prevent_default()
 }
 
+// While the picture has the focus, Enter or Space uses the tool.
+pub fn press_key_in_picture(event: KeyEvent) {
+  if event.key is "Enter" | " " {
+    use_tool()
+    event.prevent_default()
+  }
+}
+
+// The picture takes the focus, so that Enter will press no button.
 fn nudge(across: Int, down: Int) {
+  Window.focus(picture_id)
   shown = @viewport.camera()
   middle = shown.top_left + shown.size * vec2(0.5, 0.6)
   from = target() else inspected() else aim.nearest_ground(game.valley, middle)

@@ -241,8 +241,12 @@ test "once the help is closed by its button, Enter doesn't open it again" {
   for label in ["Fan", "Help", "Back to the valley"] { tab.click(label) }
   tab.press("enter")
   expect tab.count(css(".help")) == 0
+
+  // One cell to the left is a pear, so the Fan tool is refused there.
   press_all(tab, ["left", "enter"])
-  expect tab.count(css(".help")) == 0 and saved_game(tab).valley.fans.size == 1
+  expect tab.count(css(".help")) == 0 and notices(tab) == ["There isn't room here."]
+  press_all(tab, ["left", "enter"])
+  expect saved_game(tab).valley.fans == [cell(50, 23)]
 }
 
 test "Enter and Space press a button that Tab has reached, and use no tool" {

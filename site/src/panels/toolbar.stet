@@ -14,12 +14,12 @@ table icon_of(tool: Tool) -> icons.Drawing {
   :clear                    => icons.shovel
 }
 
-pub view Toolbar() {
+pub view Toolbar(...footer) {
   live spare_fans = most_fans - game.valley.fans.size
   live saplings = game.valley.saplings
   live hedging = game.valley.hedging
 
-  <footer>
+  <footer ...>
     <p class="hint">
       {hand.tool.hint}
       if hand.tool.variety() is not none {
