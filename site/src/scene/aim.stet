@@ -1,5 +1,6 @@
 // Finds the cell that a point in the picture stands for.
 import shading { Vec2, random, vec2 }
+import ../rules/calendar
 import ../rules/grid { Cell, cell_count, rows }
 import ../rules/land
 import ../rules/terrain { cell_under, place_of }
@@ -8,7 +9,6 @@ import ../rules/valley { Valley }
 import ./cast { Thing }
 import ./light { Light }
 import ./picture { meters }
-import ../rules/calendar
 
 pub fn foot_of(valley: Valley, cell: Cell) -> Vec2 {
   picture.project(place_of(cell), meters(valley.land[cell].ground))

@@ -1,6 +1,8 @@
 // A fruit tree. Each bough is drawn at the height that the rules give it, with as many clusters of
 // blossom as it has left, so a frosted tree is bare below and flowers above.
-import shading { Rgb, Vec2, Vec3, direction, fract, mix, noise, rgb, saturate, sin, smoothstep, vec2, vec3 }
+import shading {
+  Rgb, Vec2, Vec3, direction, fract, mix, noise, rgb, saturate, sin, smoothstep, vec2, vec3,
+}
 import ../../rules/tree { Tree, Variety, bough_count, full_blossom }
 import ../light { Light }
 import ../picture { meters }
@@ -88,7 +90,10 @@ pub fn FruitTree.distance_to(self, upright: Brush, seed: F32) -> F32 {
   for turn in 0..string_sides {
     outward = direction(F32(turn) * 6.2832 / F32(string_sides))
     var beyond = F32.infinity()
-    for part in parts { beyond = min(beyond, (brush.at - part.center).dot(outward) - part.radius) }
+    for part in parts {
+      beyond = min(beyond, (brush.at - part.center).dot(outward) - part.radius)
+    }
+
     from_crown = max(from_crown, beyond)
   }
 
