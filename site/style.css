@@ -104,6 +104,8 @@ dialog, .toast { background: #131d38; }
   .almanac h1, .report h2 { font-size: 1rem; }
   .legend, .report { margin-top: 0.25rem; padding-top: 0.25rem; }
   .probe { top: 6.4rem; bottom: auto; }
+  main > footer { bottom: 0.2rem; }
+  .hint { font-size: 0.72rem; }
 }
 
 /* On a phone, the toolbar gets a strip of its own, and the panels share the tall sky. */
