@@ -729,7 +729,9 @@ test "a peach that's planted in the fog just before first light waits for next s
   // That ground is behind another peach's crown, so a click would be taken for a graft.
   move_tool_to(tab, 75, 7)
   tab.press("enter")
-  point_at(tab, vec2(75.0, 7.0), above: 1.8)
+
+  // The keys have moved the picture down by a cell's width, so this is in the sapling's crown.
+  point_at(tab, vec2(75.0, 7.0), above: 0.3)
   expect tab.texts(css(".probe p"))[1] == "Peach sapling, which will bud next spring"
 }
 
