@@ -9,7 +9,7 @@ import ./rules/wind { run_to }
 import ./scene/walker
 import ./viewer {
   blossom_shown, brightness, color_of, count_around, hint_for, is_creamy, is_golden, is_icy,
-  is_lamplit, is_leafy, is_pink, is_woven, notices, open_valley, pass_time, pixel_of, point_at,
+  is_lamplit, is_leafy, is_pink, is_woven, notices, open_undrawn, open_valley, pass_time, pixel_of, point_at,
   reload, saved_game, tap, tint_at,
 }
 
@@ -481,6 +481,20 @@ test "a new valley has other ground, and the keeper starts over in it" {
   pass_time(tab, 500ms)
   expect count_around(tab, high_peach, high_bough, is_pink) == 0
   expect tab.texts(css(".hint b")) == ["8 saplings left."]
+}
+
+test "a move to a new valley keeps the pause, the tool and the tint" {
+  set_time_limit(10m)
+  tab = open_undrawn()
+  tab.click("Lay hedge")
+  tab.press("s")
+  tab.click("New valley")
+  tab.click("Move")
+  wait(1s)
+  expect ["Pause", "Lay hedge"].all(label => tab.attribute(label, "aria-pressed") == "true")
+  expect tab.texts(css(".legend p"))[0] == "This spring (1) · Calm"
+  expect saved_game(tab).valley.trees.size == 63
+  expect ledger(tab) == [55_942_479, 38_228_603, 6_893_605, 10_820_271]
 }
 
 test "the side view tells how deep the cold air is, and how high a tree's blossom" {

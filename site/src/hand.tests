@@ -68,6 +68,20 @@ test "a tool on a pear's top blossom leaves the pear behind it alone" {
   expect variety_at(tab, 33, 35) == after and variety_at(tab, 33, 29) == :pear
 }
 
+test "Fan and Lay hedge work on the ground behind a pear's crown, while the side view shows the pear" {
+  set_time_limit(10m)
+  label = each("Fan", "Lay hedge")
+  tab = open_undrawn()
+  tab.click(label)
+  tab.point_at(css("canvas"), 838.0, 405.0)
+  expect blossom_shown(tab) == "Pear blossom at 1.1 to 2.2 m, 100% alive"
+
+  use_at(tab, label, 838.0, 405.0)
+  valley = saved_game(tab).valley
+  expect valley.fans + land.young_hedges_in(valley.land) == [cell(60, 17)]
+  expect (valley.fans.size, valley.hedging) == if label == "Fan" { (1, 60) } else { (0, 59) }
+}
+
 // ## Fans
 
 test "Remove on a fan's blades takes the fan, and Pear reaches the tree behind them" {
@@ -93,6 +107,16 @@ test "Remove on a fan's blades takes the fan, and Pear reaches the tree behind t
   expect saved_game(tab).valley.fans.size == 2
   use_at(tab, "Remove", 1221.0, 332.0)
   expect saved_game(tab).valley.fans == [cell(74, 18)] and notices(tab).is_empty()
+}
+
+test "Pear on a fan's mast grafts the peach behind it, and Remove there takes only the fan" {
+  set_time_limit(10m)
+  (label, variety, fans) = each(("Pear", Variety.pear, 1), ("Remove", Variety.peach, 0))
+  tab = open_undrawn()
+  use_at(tab, "Fan", 1035.0, 380.0)
+  use_at(tab, label, 1035.0, 350.0)
+  expect variety_at(tab, 75, 17) == variety and tree_count(tab) == 65
+  expect saved_game(tab).valley.fans.size == fans
 }
 
 // ## Cutting gaps
@@ -233,6 +257,42 @@ test "with no click on the picture, Left, Left and Enter place a fan, and + zoom
   expect saved_game(tab).valley.fans == [cell(50, 23)]
   tab.press("+")
   expect not is_zoomed_out(tab)
+}
+
+test "from a pear's crown, the arrows start at the pear with Cut gap, and behind it with Fan" {
+  set_time_limit(10m)
+  tab = open_undrawn()
+  tab.press("3")
+  tab.point_at(css("canvas"), 838.0, 405.0)
+  press_all(tab, ["down", "enter"])
+  expect tab.has_text(css(".probe"), "A hedge") and notices(tab) == ["There isn't room here."]
+  expect saved_game(tab).valley.fans.is_empty()
+
+  reload(tab)
+  tab.point_at(css("canvas"), 838.0, 405.0)
+  press_all(tab, ["down", "3", "enter"])
+  expect saved_game(tab).valley.fans == [cell(60, 21)]
+}
+
+test "Space and Enter leave the tree that the mouse rests on, until an arrow has moved the tool" {
+  set_time_limit(10m)
+  tab = open_undrawn()
+  tab.click("Remove")
+  tab.point_at(css("canvas"), 838.0, 405.0)
+  press_all(tab, ["space", "enter"])
+  expect tree_count(tab) == 65
+  press_all(tab, ["left", "right", "space"])
+  expect variety_at(tab, 60, 20) is none and tree_count(tab) == 64
+}
+
+test "Alt with an arrow, and Ctrl with +, are left to the browser" {
+  set_time_limit(10m)
+  tab = open_undrawn()
+  press_all(tab, ["3", "left", "left", "alt+left", "enter"])
+  expect saved_game(tab).valley.fans == [cell(50, 23)]
+  expect is_zoomed_out(tab)
+  tab.press("ctrl++")
+  expect tab.has_text(css(".probe"), "Pear blossom") and is_zoomed_out(tab)
 }
 
 test "once the help is closed by its button, Enter doesn't open it again" {

@@ -4,6 +4,7 @@ import ./calendar { day_length, first_light }
 import ./grid { cell_count, columns }
 import ./land { Cover, grown, young_hedges_in }
 import ./snapshot { tended_valley }
+import ./tool { Tool }
 
 fn reopened(valley: Valley) -> Valley {
   (read(write(valley, false)) else panic("a save should be readable")).valley
@@ -16,6 +17,27 @@ test "a game is read back as it was written, paused or not" {
   }
 
   expect reopened(Valley(2)) == Valley(2)
+}
+
+test "the save of a valley that has had work of every kind is just these bytes" {
+  var valley = Valley(1)
+  for _ in 0..1560 { valley.step() }
+  for (tool, column, row) in [
+    (Tool.cut, 50, 18),
+    (Tool.hedge, 60, 17),
+    (Tool.fan, 74, 18),
+    (Tool.peach, 60, 20),
+    (Tool.apple, 79, 34),
+    (Tool.clear, 54, 20),
+  ] {
+    tool.apply(edit valley, row * columns + column)
+  }
+
+  expect (valley.trees.size, valley.saplings, valley.hedging) == (65, 6, 59)
+  text = write(valley, true)
+  expect text.size == 97_335
+  expect codec.hex(sha256.sha256(text.bytes))
+    == "8b206fc51cda992b8da654e2b426ff7ded7542138f0f7c6a5560830d6ecf577b"
 }
 
 test "a valley that's reopened all through its first night has the same morning, to the liter" {

@@ -38,6 +38,23 @@ test "digging up a grown tree gives no sapling, but digging up a sapling does" {
   expect valley.saplings == 8 and valley.trees.size == 64
 }
 
+test "a sapling that the frost killed is lost if it's dug up that spring, but given back in the next" {
+  set_time_limit(2m)
+  var early = first_valley_at(opening)
+  Tool.peach.apply(edit early, at(57, 40))
+  expect first_morning(edit early) == (58, 64, 562) and early.harvest().trees == 66
+  expect not tree_in(early, at(57, 40)).has_survived()
+
+  var late = copy early
+  Tool.clear.apply(edit early, at(57, 40))
+  expect early.saplings == 7
+  early.step()
+  late.step()
+  expect early.saplings == 14 and late.saplings == 14
+  Tool.clear.apply(edit late, at(57, 40))
+  expect late.saplings == 15
+}
+
 test "neither a hedge nor a fan can stand in the cottage, or anywhere in its yard" {
   var valley = Valley(1)
   tool = each(Tool.hedge, Tool.fan)
@@ -113,6 +130,21 @@ test "a freezing peach that's grafted to a pear gets no blossom back, but keeps 
   expect first_morning(edit valley) == (59, 66, 564)
   pear = tree_in(valley, at(75, 11))
   expect pear.living_blossom() / 3000 == 33 and valley.baskets_of(pear) == 2
+}
+
+test "a graft that's refused for frost is allowed again once the bough in the way has died" {
+  for (tick, refusal) in [
+    (1932, none),
+    (1933, some(Refusal.frosted)),
+    (2610, some(Refusal.frosted)),
+    (2611, none),
+  ] {
+    var valley = first_valley_at(tick)
+    expect refusal_of(edit valley, :pear, at(75, 11)) == refusal
+    tree = tree_in(valley, at(75, 11))
+    expect (tree.variety == :pear) == (refusal is none)
+    if tick == 2611 { expect tree.blossom == [0, 70_903, 100_000] }
+  }
 }
 
 test "eight grafts use all the saplings, and a tree's own variety is refused before that is" {

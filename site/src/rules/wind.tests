@@ -140,6 +140,15 @@ test "left alone for six springs, the first valley loses fruit to the wind, and 
   }
 }
 
+test "left alone, the second valley bears 522 baskets in a calm, and then 409 in the wind" {
+  set_time_limit(2m)
+  var valley = Valley(2)
+  run_to(edit valley, 1)
+  expect figures(valley) == (67, 522, 0) and valley.harvest().survivors == 54
+  run_to(edit valley, 2)
+  expect figures(valley) == (77, 409, 231) and valley.harvest().survivors == 60
+}
+
 test "a tree loses a tenth of its baskets for each open lane, and the whole loss is rounded down" {
   set_time_limit(2m)
   valley = morning_of(2)
