@@ -9,8 +9,8 @@ import ./rules/wind { run_to }
 import ./scene/walker
 import ./viewer {
   blossom_shown, brightness, color_of, count_around, hint_for, is_creamy, is_golden, is_icy,
-  is_lamplit, is_leafy, is_pink, is_woven, notices, open_undrawn, open_valley, pass_time, pixel_of, point_at,
-  reload, saved_game, tap, tint_at,
+  is_lamplit, is_leafy, is_pink, is_woven, notices, open_undrawn, open_valley, pass_time, pixel_of,
+  point_at, reload, saved_game, tap, tint_at,
 }
 
 with test_tabs

@@ -11,6 +11,7 @@ import ./scene/aim
 import ./scene/camera { Viewport }
 import ./scene/light { Light }
 import ./scene/marker { Marker }
+import ./scene/picture { foot_of }
 
 pub var tool = Tool.cut
 pub var viewport = Viewport(1.0, 1.0)
@@ -53,7 +54,7 @@ pub fn inspected() -> Cell? {
 pub fn marker() -> Marker? {
   cell = try target()
   radius: F32 = if @tool == :fan { F32(fans.reach) } else { 1.5 }
-  Marker { center: aim.foot_of(game.valley, cell), radius }
+  Marker { center: foot_of(game.valley, cell), radius }
 }
 
 // ## The pointer
@@ -128,7 +129,7 @@ pub fn press_key(event: KeyEvent) {
     }
   }
 
-  if @cursor is some(cell) { @viewport.bring_into_view(aim.foot_of(game.valley, cell)) }
+  if @cursor is some(cell) { @viewport.bring_into_view(foot_of(game.valley, cell)) }
   event.prevent_default()
 }
 

@@ -3,27 +3,12 @@ import shading { Vec2, random, vec2 }
 import ../rules/calendar
 import ../rules/grid { Cell, cell_count, rows }
 import ../rules/land
-import ../rules/terrain { cell_under, place_of }
+import ../rules/terrain { cell_under }
 import ../rules/tool { Tool }
 import ../rules/valley { Valley }
 import ./cast { Thing }
 import ./light { Light }
-import ./picture { meters }
-
-pub fn foot_of(valley: Valley, cell: Cell) -> Vec2 {
-  picture.project(place_of(cell), meters(valley.land[cell].ground))
-}
-
-// The same for a place that may be between cells.
-pub fn foot_at(valley: Valley, place: Vec2) -> Vec2 {
-  west = place.x.floor().to_int_clamped(0, grid.columns - 2)
-  north = place.y.floor().to_int_clamped(0, rows - 2)
-  (above, below) = (north * grid.columns + west, (north + 1) * grid.columns + west)
-  share = place - place_of(above)
-  upper = foot_of(valley, above).mix(foot_of(valley, above + 1), share.x)
-  lower = foot_of(valley, below).mix(foot_of(valley, below + 1), share.x)
-  upper.mix(lower, share.y)
-}
+import ./picture { foot_of }
 
 // The cell whose ground is drawn here. It's none in the sky.
 pub fn ground_at(valley: Valley, point: Vec2) -> Cell? {
@@ -108,15 +93,6 @@ fn way_in(valley: Valley, outside: Vec2, toward: Vec2) -> Cell? {
 test "each cell is found where it's drawn" {
   valley = Valley(each(1..=10))
   for cell in 0..cell_count { expect ground_at(valley, foot_of(valley, cell)) == cell }
-}
-
-test "a place between two cells is drawn between them" (cell: Cell) {
-  valley = Valley(9)
-  for step in [vec2(1, 0), vec2(0, -1)] {
-    next = cell_under(place_of(cell) + step) else continue
-    between = foot_of(valley, cell).mix(foot_of(valley, next), 0.25)
-    expect (foot_at(valley, place_of(cell) + step * 0.25) - between).length() < 0.001
-  }
 }
 
 test "there's nothing to aim at in the sky, or beyond the valley's sides" {

@@ -5,11 +5,10 @@ import math { tau }
 import shading { Quad, Rgba, Vec2, cos, direction, random, rgb, sin, vec2 }
 import ../rules/valley { Valley }
 import ../rules/wind { lane_count }
-import ./aim
 import ./cast { fruit_tree_scale }
 import ./figures/brush { Brush }
 import ./light { Light }
-import ./picture { meters }
+import ./picture { foot_of, meters }
 
 const most_per_tree = lane_count + 1
 
@@ -25,7 +24,7 @@ fn swarm(valley: Valley, light: Light) -> List<Bee> {
   if light.bloom == 0.0 { return all }
   for tree in valley.trees {
     if not tree.has_survived() { continue }
-    crown = aim.foot_of(valley, tree.cell) - vec2(0, meters(tree.height_of(1)) * fruit_tree_scale)
+    crown = foot_of(valley, tree.cell) - vec2(0, meters(tree.height_of(1)) * fruit_tree_scale)
     for k in 0..=valley.shelter(tree.cell) {
       // Each swings from side to side over the crown, so that it doesn't hide the boughs.
       chance = random(tree.cell * most_per_tree + k)

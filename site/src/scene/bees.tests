@@ -9,7 +9,7 @@ fn bees_at(tree: Tree, year: Int, tick: Int) -> Int {
     else panic("it's a lawful valley")
 
   bees = swarm(valley, Light(tick, 3.0))
-  crown = aim.foot_of(valley, tree.cell) - vec2(0, 2)
+  crown = foot_of(valley, tree.cell) - vec2(0, 2)
   expect bees.all(bee => (bee.center - crown).length() < 3.0)
   bees.size
 }

@@ -4,13 +4,12 @@ import ../rules/grid { Cell, cell_count, column_of, columns, row_of }
 import ../rules/terrain { cell_under, place_of }
 import ../rules/tree { Tree }
 import ../rules/valley { Valley }
-import ./aim
 import ./figures/fan
 import ./figures/figure { Figure, Shape }
 import ./figures/fruit_tree { FruitTree }
 import ./figures/homestead { Gait, flame, lantern_at }
 import ./glimmers { Glow }
-import ./picture { meters }
+import ./picture { foot_at, foot_of, meters }
 import ./walker { Walker }
 
 // Figures are drawn larger than the map's own scale, and the fruit trees most of all.
@@ -90,7 +89,7 @@ pub fn things_near(valley: Valley, point: Vec2) -> List<Thing> {
 
 // This has over a cell to spare, round the widest tree and the tallest fan.
 fn is_near(valley: Valley, cell: Cell, point: Vec2) -> Bool {
-  offset = aim.foot_of(valley, cell) - point
+  offset = foot_of(valley, cell) - point
   offset.x.abs() < 3.5 and -2.0 < offset.y < 8.5
 }
 
@@ -123,7 +122,7 @@ fn walking(valley: Valley, walker: Walker, shape: Shape, scale: F32, number: Int
   Figure {
     shape,
     row: walker.place.y,
-    foot: aim.foot_at(valley, walker.place),
+    foot: foot_at(valley, walker.place),
     scale,
     seed: random(number),
     fog: meters(valley.air.depths[cell_of(walker.place)]),

@@ -5,10 +5,9 @@ import math { pi }
 import shading { Quad, Rgb, Vec2, exp, fract, random, sin, smoothstep, vec2 }
 import ../rules/tree { bough_count, full_blossom }
 import ../rules/valley { Valley }
-import ./aim
 import ./figures/fruit_tree { petal_color }
 import ./light { Light }
-import ./picture { foreshortening }
+import ./picture { foot_of, foreshortening }
 
 pub data Glow { center: Vec2, radius: F32, color: Rgb }
 
@@ -38,7 +37,7 @@ fn petals(valley: Valley, light: Light) -> List<Petal> {
     for k in 0..petals_per_tree * tree.living_blossom() / (bough_count * full_blossom) {
       seed = (tree.cell * petals_per_tree + k) * 3
       age = fract(light.time * 0.17 + random(seed))
-      start = aim.foot_of(valley, tree.cell) + vec2(random(seed + 1) * 2.4 - 1.2, -2.6)
+      start = foot_of(valley, tree.cell) + vec2(random(seed + 1) * 2.4 - 1.2, -2.6)
       fall = vec2(random(seed + 1) * 3.0 - 1.5, 1.0 + random(seed) * 1.6)
       blown = (downwind * (8.0 + random(seed + 2) * 8.0) + fall) * age
       all.push(Petal {

@@ -8,7 +8,7 @@ test "petals blow the way that the wind does, and stay by their tree in a calm" 
   valley = Valley.restore(Snapshot { ..first, year, best_baskets, trees: first.trees[..1] })
     else panic("it's a lawful valley")
 
-  crown = aim.foot_of(valley, valley.trees[0].cell) - vec2(0, 2)
+  crown = foot_of(valley, valley.trees[0].cell) - vec2(0, 2)
   var drift = Vec2.zero()
   for petal in petals(valley, Light(calendar.sunrise, 3.0)) { drift += petal.center - crown }
   drift = drift / F32(petals_per_tree)

@@ -43,7 +43,7 @@ pub fn Ground.new(terrain: Terrain, land: Land) -> Ground {
   }
 }
 
-// This is for shaders. On the CPU, use `aim.foot_at`.
+// This is for shaders. On the CPU, use `picture.foot_at`.
 pub fn Ground.height_at(self, place: Vec2) -> F32 { @heights.sample(picture.uv_of(place), s.mix) }
 
 // The land's steepest banks have been eased, so its heights are used as far as it goes.

@@ -6,7 +6,6 @@ import graphics as g
 import shading { Camera2d, black }
 import ../rules/grid { Cell }
 import ../rules/valley { Spring, Valley }
-import ./aim
 import ./air_map { AirMap }
 import ./bees
 import ./cast
@@ -17,6 +16,7 @@ import ./glimmers
 import ./ground { Ground }
 import ./light { Light }
 import ./marker { Marker }
+import ./picture { foot_of }
 import ./sky
 import ./tint { Tint }
 import ./walker { Keeper, Walker }
@@ -81,7 +81,7 @@ pub fn Scene.draw(
     figure.draw_shadows(edit pass, figures, light)
     fog.draw(edit pass, @ground, @air, light)
     wisps.draw(edit pass, @ground, @air, light)
-    fan.draw_swirls(edit pass, valley.fans.map(cell => aim.foot_of(valley, cell)), light)
+    fan.draw_swirls(edit pass, valley.fans.map(cell => foot_of(valley, cell)), light)
     glimmers.draw_glows(edit pass, cast.glows_of(standing), light)
     figure.draw(edit pass, figures, light, pixel_size)
     glimmers.draw_petals(edit pass, valley, light)
