@@ -117,7 +117,7 @@ view Page() {
     } else {
       <Almanac/>
       <Ledger/>
-      if hand.inspected() is some(cell) { <Probe cell={cell}/> }
+      if hand.aimed.shown is some(cell) { <Probe cell={cell}/> }
       <Toolbar on.mousedown={keep_focus_off_button(event)}/>
     }
     if commands.shows_help { <Help/> }

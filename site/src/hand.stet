@@ -7,7 +7,7 @@ import ./rules/fans
 import ./rules/grid { Cell }
 import ./rules/tool { Tool }
 import ./rules/valley { Refusal }
-import ./scene/aim
+import ./scene/aim { Aim }
 import ./scene/camera { Viewport }
 import ./scene/light { Light }
 import ./scene/marker { Marker }
@@ -29,6 +29,13 @@ live point = if @hovered is some((x, y)) { some(@viewport.point_under(x, y)) } e
 // The cell that the arrow keys have chosen. It counts until the pointer is used again.
 var cursor: Cell? = none
 
+// What the tool is on. The ring, the side view, the clicks and the keys all go by this.
+pub live aimed = if @cursor is none and @point is some(at) {
+  Aim.of(@tool, game.valley, @light, at)
+} else {
+  Aim.on(@cursor)
+}
+
 // The tool that a drag works with, or none if it moves the view. That's settled when it begins.
 var stroke_tool: Tool? = none
 var has_stroke_run_out = false
@@ -42,17 +49,8 @@ pub fn fit_view(width: F64, height: F64) {
 
 pub fn see_by(drawn: Light) { @light = drawn }
 
-fn target() -> Cell? {
-  @cursor else aim.target(game.valley, @light, @tool, try @point)
-}
-
-// The cell that the side view shows: a tree's, if the pointer is on one.
-pub fn inspected() -> Cell? {
-  @cursor else aim.tree_at(game.valley, @light, @tool, try @point) else target()
-}
-
 pub fn marker() -> Marker? {
-  cell = try target()
+  cell = try @aimed.target
   radius: F32 = if @tool == :fan { F32(fans.reach) } else { 1.5 }
   Marker { center: foot_of(game.valley, cell), radius }
 }
@@ -62,14 +60,9 @@ pub fn marker() -> Marker? {
 pub fn press(event: PointerEvent) {
   @pointers.press(event)
   (@pressed, @hovered, @cursor) = (@viewport.point_under(event.x, event.y), none, none)
-  is_stroke = event.button == 0 and @pointers.count() == 1 and can_start_stroke()
+  is_stroke = event.button == 0 and @pointers.count() == 1 and @aimed.starts_stroke
   @stroke_tool = if is_stroke { @tool } else { none }
   @has_stroke_run_out = false
-}
-
-fn can_start_stroke() -> Bool {
-  cell = target() else return false
-  @tool == :hedge or (@tool == :cut and game.valley.land[cell].has_hedge)
 }
 
 pub fn move(event: PointerEvent) {
@@ -141,19 +134,20 @@ pub fn press_key_in_picture(event: KeyEvent) {
   }
 }
 
-// The picture takes the focus, so that Enter will press no button.
+// The arrows start from the ring, or else from the tree that's pointed at, or else from the middle
+// of the view. The picture takes the focus, so that Enter will press no button.
 fn nudge(across: Int, down: Int) {
   Window.focus(picture_id)
   shown = @viewport.camera()
   middle = shown.top_left + shown.size * vec2(0.5, 0.6)
-  from = target() else inspected() else aim.nearest_ground(game.valley, middle)
+  from = @aimed.target else @aimed.shown else aim.nearest_ground(game.valley, middle)
   @cursor = grid.cell_at(grid.column_of(from) + across, grid.row_of(from) + down) else from
 }
 
 // ## Working
 
 fn use_tool() {
-  cell = target() else return
+  cell = @aimed.target else return
   game.work(@tool, cell) catch refusal { explain(refusal) }
   game.save_work()
 }

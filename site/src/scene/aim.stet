@@ -1,7 +1,6 @@
-// Finds the cell that a point in the picture stands for.
-import shading { Vec2, random, vec2 }
-import ../rules/calendar
-import ../rules/grid { Cell, cell_count, rows }
+// What each tool is on when the pointer is at a point of the picture.
+import shading { Vec2, vec2 }
+import ../rules/grid { Cell, rows }
 import ../rules/land
 import ../rules/terrain { cell_under }
 import ../rules/tool { Tool }
@@ -10,8 +9,81 @@ import ./cast { Thing }
 import ./light { Light }
 import ./picture { foot_of }
 
+// A click works on `target`, and the side view shows `shown`. A drag from here works on the cells
+// that it sweeps if `starts_stroke` is true, and otherwise moves the view.
+pub data Aim { target: Cell?, shown: Cell?, starts_stroke: Bool = false }
+
+pub fn Aim.on(cell: Cell?) -> Aim { Aim { target: cell, shown: cell } }
+
+// This goes by how things are drawn in this light.
+pub fn Aim.of(tool: Tool, valley: Valley, light: Light, point: Vec2) -> Aim {
+  things = things_at(valley, light, point)
+  match tool {
+    :cut => {
+      // It cuts all round its cell, so from a tree it would cut the hedge behind.
+      if tree_through_fans(things) is some(tree) { return Aim { target: none, shown: tree } }
+      cell = under_shears(valley, point) else return Aim.on(none)
+      Aim { target: cell, shown: cell, starts_stroke: valley.land[cell].has_hedge }
+    }
+
+    // These build on the ground, even behind a tree, but the side view still shows that tree.
+    :hedge | :fan => {
+      ground = ground_at(valley, point)
+      Aim {
+        target: ground,
+        shown: tree_through_fans(things) else ground,
+        starts_stroke: tool == :hedge and ground is not none,
+      }
+    }
+    :peach | :apple | :pear =>
+      Aim.on(tree_through_fans(things) else open_ground(valley, things, point))
+    :clear =>
+      Aim.on(tree_in_front(things) else fan_among(things) else open_ground(valley, things, point))
+  }
+}
+
+// ## Fruit trees, fans and hedges
+
+// A point that's this close to a fruit tree or a fan counts, if nothing else is drawn there.
+const near_miss: F32 = 0.7
+
+// Those that are drawn at a point, from back to front, or else the one that it just misses. A hedge
+// is here only where it's painted, since that's all that it hides of a tree behind it.
+fn things_at(valley: Valley, light: Light, point: Vec2) -> List<Thing> {
+  near = cast.things_near(valley, point)
+  here = near.filter(thing => thing.figure.covers(point, light))
+  if not here.is_empty() { return here }
+
+  misses = near.filter_map(thing => (thing, try thing.figure.distance_to(point, light)))
+  (closest, distance) = misses.min_by(miss => miss.1) else return []
+  if distance <= near_miss { [closest] } else { [] }
+}
+
+fn cell_if_tree(thing: Thing) -> Cell? {
+  if thing.is_tree() { thing.cell } else { none }
+}
+
+fn tree_in_front(things: [Thing]) -> Cell? { cell_if_tree(try things.last()) }
+
+// The tree that would be in front if there were no fans.
+fn tree_through_fans(things: [Thing]) -> Cell? {
+  cell_if_tree(try things.last_where(thing => not thing.is_fan()))
+}
+
+// A hedge doesn't hide a fan from the pointer.
+fn fan_among(things: [Thing]) -> Cell? { things.last_where(thing => thing.is_fan())?.cell }
+
+// A tool mustn't get at a hidden tree or fan by the ground that it stands on. So where that cell is
+// taken, this gives the fan or the hedge that's seen there, where the tool will be refused.
+fn open_ground(valley: Valley, things: [Thing], point: Vec2) -> Cell? {
+  ground = try ground_at(valley, point)
+  if valley.is_taken(ground) { fan_among(things) else things.last()?.cell } else { ground }
+}
+
+// ## The ground
+
 // The cell whose ground is drawn here. It's none in the sky.
-pub fn ground_at(valley: Valley, point: Vec2) -> Cell? {
+fn ground_at(valley: Valley, point: Vec2) -> Cell? {
   column = grid.column_of(try cell_under(vec2(point.x, 0)))
   if point.y < foot_of(valley, column).y - 0.5 { return none }
   nearest_ground(valley, point)
@@ -25,61 +97,33 @@ pub fn nearest_ground(valley: Valley, point: Vec2) -> Cell {
     else panic("a column has cells")
 }
 
-// People point at the body of a hedge, which is drawn above its cell.
-fn hedge_at(valley: Valley, point: Vec2) -> Cell? {
-  foot = point + vec2(0, 0.8)
+// ## Shears and strokes
+
+// The middle of a hedge is drawn about this far above its cell, in the picture's units.
+const hedge_middle: F32 = 0.8
+
+// The shears go to a hedge whose middle is this close, which takes in its paint and a little more.
+// The paint alone is so narrow that a click or a drag would easily slip off it, onto the ground.
+const shears_pull: F32 = 1.6
+
+fn under_shears(valley: Valley, point: Vec2) -> Cell? {
+  hedge_near(valley, point) else ground_at(valley, point)
+}
+
+fn hedge_near(valley: Valley, point: Vec2) -> Cell? {
+  foot = point + vec2(0, hedge_middle)
   cell = try land.hedges_in(valley.land).min_by(cell => (foot_of(valley, cell) - foot).length())
-  if (foot_of(valley, cell) - foot).length() <= 1.6 { cell } else { none }
+  if (foot_of(valley, cell) - foot).length() <= shears_pull { cell } else { none }
 }
 
-// A point that's this close to a fruit tree or a fan counts, if nothing else is drawn there.
-const near_miss: F32 = 0.7
-
-// What's pointed at, as things are drawn in this light. Only Remove stops at a fan that's in front
-// of a tree, and only a tree can hide a fan.
-fn thing_at(valley: Valley, light: Light, tool: Tool, point: Vec2) -> Thing? {
-  near = cast.things_near(valley, point)
-  here = near.filter(thing => thing.figure.covers(point, light))
-  if here.is_empty() {
-    misses = near.filter_map(thing => (thing, try thing.figure.distance_to(point, light)))
-    (closest, distance) = try misses.min_by(miss => miss.1)
-    return if distance <= near_miss { closest } else { none }
-  }
-
-  front = here.last_where(thing => tool == :clear or not thing.is_fan())
-  if front is some(tree) and tree.is_tree() { return tree }
-  here.last_where(thing => thing.is_fan()) else front
-}
-
-pub fn tree_at(valley: Valley, light: Light, tool: Tool, point: Vec2) -> Cell? {
-  thing = try thing_at(valley, light, tool, point)
-  if thing.is_tree() { thing.cell } else { none }
-}
-
-// The cell that a tool would work on. Cut gap has none on a tree, since it cuts all round its cell.
-pub fn target(valley: Valley, light: Light, tool: Tool, point: Vec2) -> Cell? {
-  if tool == :cut and tree_at(valley, light, tool, point) is not none { return none }
-  if tool is :cut | :hedge | :fan { return under_stroke(valley, tool, point) }
-
-  thing = thing_at(valley, light, tool, point)
-  if thing is some(seen) and (seen.is_tree() or (seen.is_fan() and tool == :clear)) {
-    return seen.cell
-  }
-
-  // The ground never stands in for a tree or a fan on it, whose foot may be behind a hedge.
-  ground = try ground_at(valley, point)
-  if valley.is_taken(ground) { thing?.cell } else { ground }
-}
-
-// The cell that a drag works on as it passes a point, even behind a tree.
-fn under_stroke(valley: Valley, tool: Tool, point: Vec2) -> Cell? {
-  (if tool == :cut { hedge_at(valley, point) } else { none }) else ground_at(valley, point)
-}
-
-// The cells that a tool passes over as it's dragged from one point to another.
+// The cells that a tool passes over as it's dragged from one point to another, behind trees too.
 pub fn swept(valley: Valley, tool: Tool, from: Vec2, to: Vec2) -> List<Cell> {
   last = under_stroke(valley, tool, to) else way_in(valley, to, from) else return []
   grid.line(under_stroke(valley, tool, from) else way_in(valley, from, to) else last, last)
+}
+
+fn under_stroke(valley: Valley, tool: Tool, point: Vec2) -> Cell? {
+  if tool == :cut { under_shears(valley, point) } else { ground_at(valley, point) }
 }
 
 // The cell at the valley's edge where a line from outside comes in, if it does.
@@ -88,73 +132,4 @@ fn way_in(valley: Valley, outside: Vec2, toward: Vec2) -> Cell? {
   points = List.filled_by(steps + 1, step => outside.mix(toward, F32(step) / F32(steps)))
   last_outside = try points[1..].find_where(point => ground_at(valley, point) is not none)
   nearest_ground(valley, points[last_outside])
-}
-
-test "each cell is found where it's drawn" {
-  valley = Valley(each(1..=10))
-  for cell in 0..cell_count { expect ground_at(valley, foot_of(valley, cell)) == cell }
-}
-
-test "there's nothing to aim at in the sky, or beyond the valley's sides" {
-  valley = Valley(1)
-  expect ground_at(valley, vec2(50, -20)) is none and ground_at(valley, vec2(-2, 10)) is none
-}
-
-const moonlit = Light(calendar.sunrise / 2, 0.0)
-
-test "the shears go to a hedge from its top, and the spade to a tree from its crown" {
-  valley = Valley(1)
-  cut = target(valley, moonlit, :cut, foot_of(valley, 46 * grid.columns + 60) - vec2(0, 1.6))
-  expect cut is some(cell) and valley.land[cell].has_hedge
-
-  tree = valley.trees[20].cell
-  expect target(valley, moonlit, :clear, foot_of(valley, tree) - vec2(0.5, 2.5)) == tree
-}
-
-test "a tree's tool goes to a tree from wherever the spade does, and otherwise to the ground" {
-  valley = Valley(1)
-  tool = each(Tool.peach, Tool.apple, Tool.pear)
-  pear = 20 * grid.columns + 60
-  for offset in [vec2(0, 0), vec2(1.5, -1.8), vec2(-1.5, -1.8), vec2(0, -3.6)] {
-    point = foot_of(valley, pear) + offset
-    expect target(valley, moonlit, tool, point) == pear
-      and target(valley, moonlit, :clear, point) == pear
-  }
-
-  // No other crown is near this tree's foot.
-  beside = 29 * grid.columns + 64
-  expect valley.is_taken(beside - 1)
-  expect target(valley, moonlit, tool, foot_of(valley, beside) + vec2(0, 0.1)) == beside
-}
-
-test "the spade tells a fan's mast from the tree beside it" {
-  var valley = Valley(1)
-  tree = valley.trees[20].cell
-  valley.place_fan(tree + 1)
-  expect target(valley, moonlit, :clear, foot_of(valley, tree) - vec2(0, 2)) == tree
-  expect target(valley, moonlit, :clear, foot_of(valley, tree + 1) - vec2(0, 5)) == tree + 1
-}
-
-// The points reach well into the sky, and past both sides.
-test "a drag sweeps an unbroken line, from its start or the valley's edge to its end or the edge" {
-  valley = Valley(each(1, 12))
-  for k in 0..2000 {
-    from = vec2(random(4 * k), random(4 * k + 1)) * vec2(160, 60) - vec2(28, 25)
-    to = vec2(random(4 * k + 2), random(4 * k + 3)) * vec2(160, 60) - vec2(28, 25)
-    cells = swept(valley, :hedge, from, to)
-    if [0.0, 0.5, 1.0].any(share => ground_at(valley, from.mix(to, F32(share))) is not none) {
-      expect not cells.is_empty()
-    }
-
-    if cells.is_empty() { continue }
-    for n in 1..cells.size { expect grid.distance_squared(cells[n - 1], cells[n]) <= 2 }
-    for (point, cell) in [(from, cells[0]), (to, cells[cells.size - 1])] {
-      is_at_edge = cell < grid.columns or grid.column_of(cell) is 0 | 103
-      expect if ground_at(valley, point) is some(under) { cell == under } else { is_at_edge }
-    }
-  }
-}
-
-test "a drag across the sky sweeps nothing" {
-  expect swept(Valley(1), :hedge, vec2(-5, -20), vec2(110, -15)).is_empty()
 }

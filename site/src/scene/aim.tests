@@ -1,14 +1,87 @@
-// Compares what the tools are aimed at with what the shader paints, in crowded valleys.
 import random
 import shading { direction }
 import ../rules/calendar { day_length, sunrise }
+import ../rules/grid { cell_count }
 import ../rules/snapshot { Snapshot }
 import ../rules/tree { Tree, Variety }
-import ./cast
 import ./figures/fan { hub }
 import ./figures/figure { Figure, is_painted }
-import ./light { Light }
 import ./walker { Keeper }
+
+fn target(valley: Valley, light: Light, tool: Tool, point: Vec2) -> Cell? {
+  Aim.of(tool, valley, light, point).target
+}
+
+test "each cell is found where it's drawn" {
+  valley = Valley(each(1..=10))
+  for cell in 0..cell_count { expect ground_at(valley, foot_of(valley, cell)) == cell }
+}
+
+test "there's nothing to aim at in the sky, or beyond the valley's sides" {
+  valley = Valley(1)
+  expect ground_at(valley, vec2(50, -20)) is none and ground_at(valley, vec2(-2, 10)) is none
+}
+
+const moonlit = Light(calendar.sunrise / 2, 0.0)
+
+test "the shears go to a hedge from its top, and the spade to a tree from its crown" {
+  valley = Valley(1)
+  cut = target(valley, moonlit, :cut, foot_of(valley, 46 * grid.columns + 60) - vec2(0, 1.6))
+  expect cut is some(cell) and valley.land[cell].has_hedge
+
+  tree = valley.trees[20].cell
+  expect target(valley, moonlit, :clear, foot_of(valley, tree) - vec2(0.5, 2.5)) == tree
+}
+
+test "a tree's tool goes to a tree from wherever the spade does, and otherwise to the ground" {
+  valley = Valley(1)
+  tool = each(Tool.peach, Tool.apple, Tool.pear)
+  pear = 20 * grid.columns + 60
+  for offset in [vec2(0, 0), vec2(1.5, -1.8), vec2(-1.5, -1.8), vec2(0, -3.6)] {
+    point = foot_of(valley, pear) + offset
+    expect target(valley, moonlit, tool, point) == pear
+      and target(valley, moonlit, :clear, point) == pear
+  }
+
+  // No other crown is near this tree's foot.
+  beside = 29 * grid.columns + 64
+  expect valley.is_taken(beside - 1)
+  expect target(valley, moonlit, tool, foot_of(valley, beside) + vec2(0, 0.1)) == beside
+}
+
+test "the spade tells a fan's mast from the tree beside it" {
+  var valley = Valley(1)
+  tree = valley.trees[20].cell
+  valley.place_fan(tree + 1)
+  expect target(valley, moonlit, :clear, foot_of(valley, tree) - vec2(0, 2)) == tree
+  expect target(valley, moonlit, :clear, foot_of(valley, tree + 1) - vec2(0, 5)) == tree + 1
+}
+
+// The points reach well into the sky, and past both sides.
+test "a drag sweeps an unbroken line, from its start or the valley's edge to its end or the edge" {
+  valley = Valley(each(1, 12))
+  for k in 0..2000 {
+    from = vec2(shading.random(4 * k), shading.random(4 * k + 1)) * vec2(160, 60) - vec2(28, 25)
+    to = vec2(shading.random(4 * k + 2), shading.random(4 * k + 3)) * vec2(160, 60) - vec2(28, 25)
+    cells = swept(valley, :hedge, from, to)
+    if [0.0, 0.5, 1.0].any(share => ground_at(valley, from.mix(to, F32(share))) is not none) {
+      expect not cells.is_empty()
+    }
+
+    if cells.is_empty() { continue }
+    for n in 1..cells.size { expect grid.distance_squared(cells[n - 1], cells[n]) <= 2 }
+    for (point, cell) in [(from, cells[0]), (to, cells[cells.size - 1])] {
+      is_at_edge = cell < grid.columns or grid.column_of(cell) is 0 | 103
+      expect if ground_at(valley, point) is some(under) { cell == under } else { is_at_edge }
+    }
+  }
+}
+
+test "a drag across the sky sweeps nothing" {
+  expect swept(Valley(1), :hedge, vec2(-5, -20), vec2(110, -15)).is_empty()
+}
+
+// ## Compared with what the shader paints, in crowded valleys
 
 // `figures` are the fruit trees, fans and hedges, in the order that they're drawn.
 data View { valley: Valley, light: Light, figures: List<Figure> }
