@@ -1,11 +1,11 @@
 import shading { Vec2, direction, vec2 }
 import test_tabs { BrowserTab, css, open_blank_tab, open_tab, wait }
 import ./rules/calendar { Tick }
+import ./rules/fixtures { run_to }
 import ./rules/save { newly_hedged_valley, save_from_before_wind }
 import ./rules/terrain { place_of }
 import ./rules/tool { Tool }
 import ./rules/valley { Valley }
-import ./rules/wind { run_to }
 import ./scene/walker
 import ./viewer {
   blossom_shown, brightness, color_of, count_around, hint_for, is_creamy, is_golden, is_icy,

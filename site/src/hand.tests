@@ -1,11 +1,11 @@
 // What the pointer and the keys work on. A pixel is in a window of 1440 by 810, unless one is
 // given.
 import test_tabs { BrowserTab, css, wait }
+import ./rules/fixtures { at, run_to, tree_in }
 import ./rules/land
 import ./rules/tool { Tool }
 import ./rules/tree { Variety }
 import ./rules/valley { Valley }
-import ./rules/wind { run_to }
 import ./viewer { blossom_shown, hint_for, notices, open_undrawn, reload, saved_game }
 
 with test_tabs
@@ -17,10 +17,8 @@ fn use_at(tab: BrowserTab, label: Str, x: F64, y: F64) {
   tab.pointer_up()
 }
 
-fn cell(column: Int, row: Int) -> Cell { row * grid.columns + column }
-
 fn variety_at(tab: BrowserTab, column: Int, row: Int) -> Variety? {
-  saved_game(tab).valley.trees.first_where(tree => tree.cell == cell(column, row))?.variety
+  tree_in(saved_game(tab).valley, at(column, row))?.variety
 }
 
 fn tree_count(tab: BrowserTab) -> Int { saved_game(tab).valley.trees.size }
@@ -78,7 +76,7 @@ test "Fan and Lay hedge work on the ground behind a pear's crown, while the side
 
   use_at(tab, label, 838.0, 405.0)
   valley = saved_game(tab).valley
-  expect valley.fans + land.young_hedges_in(valley.land) == [cell(60, 17)]
+  expect valley.fans + land.young_hedges_in(valley.land) == [at(60, 17)]
   expect (valley.fans.size, valley.hedging) == if label == "Fan" { (1, 60) } else { (0, 59) }
 }
 
@@ -88,7 +86,7 @@ test "Remove on a fan's blades takes the fan, and Pear reaches the tree behind t
   set_time_limit(10m)
   tab = open_undrawn()
   use_at(tab, "Fan", 1035.0, 380.0)
-  expect saved_game(tab).valley.fans == [cell(74, 18)]
+  expect saved_game(tab).valley.fans == [at(74, 18)]
 
   // The side view mustn't show the tree as if that would be dug up.
   tab.click("Remove")
@@ -106,7 +104,7 @@ test "Remove on a fan's blades takes the fan, and Pear reaches the tree behind t
   use_at(tab, "Fan", 1200.0, 400.0)
   expect saved_game(tab).valley.fans.size == 2
   use_at(tab, "Remove", 1221.0, 332.0)
-  expect saved_game(tab).valley.fans == [cell(74, 18)] and notices(tab).is_empty()
+  expect saved_game(tab).valley.fans == [at(74, 18)] and notices(tab).is_empty()
 }
 
 test "Pear on a fan's mast grafts the peach behind it, and Remove there takes only the fan" {
@@ -165,7 +163,7 @@ test "a mouse's drag from a pear cuts nothing, and one from a hedge cuts on behi
   reload(tab)
   drag(tab, (700.0, 422.0), (795.0, 416.0))
   cut = cells_cut(tab)
-  expect every column in 50..=57 { cut.has(cell(column, 18)) }
+  expect every column in 50..=57 { cut.has(at(column, 18)) }
   columns = cut.map(grid.column_of).sorted()
   expect every k in 1..columns.size { columns[k] - columns[k - 1] <= 1 }
 }
@@ -254,7 +252,7 @@ test "with no click on the picture, Left, Left and Enter place a fan, and + zoom
   tab = open_undrawn()
   if each(true, false) { tab.click("Fan") } else { tab.press("3") }
   press_all(tab, ["left", "left", "enter"])
-  expect saved_game(tab).valley.fans == [cell(50, 23)]
+  expect saved_game(tab).valley.fans == [at(50, 23)]
   tab.press("+")
   expect not is_zoomed_out(tab)
 }
@@ -271,7 +269,7 @@ test "from a pear's crown, the arrows start at the pear with Cut gap, and behind
   reload(tab)
   tab.point_at(css("canvas"), 838.0, 405.0)
   press_all(tab, ["down", "3", "enter"])
-  expect saved_game(tab).valley.fans == [cell(60, 21)]
+  expect saved_game(tab).valley.fans == [at(60, 21)]
 }
 
 test "Space and Enter leave the tree that the mouse rests on, until an arrow has moved the tool" {
@@ -289,7 +287,7 @@ test "Alt with an arrow, and Ctrl with +, are left to the browser" {
   set_time_limit(10m)
   tab = open_undrawn()
   press_all(tab, ["3", "left", "left", "alt+left", "enter"])
-  expect saved_game(tab).valley.fans == [cell(50, 23)]
+  expect saved_game(tab).valley.fans == [at(50, 23)]
   expect is_zoomed_out(tab)
   tab.press("ctrl++")
   expect tab.has_text(css(".probe"), "Pear blossom") and is_zoomed_out(tab)
@@ -306,7 +304,7 @@ test "once the help is closed by its button, Enter doesn't open it again" {
   press_all(tab, ["left", "enter"])
   expect tab.count(css(".help")) == 0 and notices(tab) == ["There isn't room here."]
   press_all(tab, ["left", "enter"])
-  expect saved_game(tab).valley.fans == [cell(50, 23)]
+  expect saved_game(tab).valley.fans == [at(50, 23)]
 }
 
 test "Enter and Space press a button that Tab has reached, and use no tool" {
@@ -335,7 +333,7 @@ test "while a dialog is open, no key moves the tool or the view, or uses the too
   tab.click(close)
   expect tab.texts(css(".hint b")) == ["3 spare."]
   press_all(tab, ["left", "enter"])
-  expect saved_game(tab).valley.fans == [cell(50, 23)] and is_zoomed_out(tab)
+  expect saved_game(tab).valley.fans == [at(50, 23)] and is_zoomed_out(tab)
 }
 
 type Way = mouse | finger | keyboard

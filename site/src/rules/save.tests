@@ -1,12 +1,13 @@
 import codec
 import sha256
 import ./calendar { day_length, first_light }
-import ./grid { cell_count, columns }
+import ./fixtures { at, first_valley_at, opening }
+import ./grid { cell_count }
 import ./land { Cover, grown, young_hedges_in }
 import ./snapshot { tended_valley }
 import ./tool { Tool }
 
-fn reopened(valley: Valley) -> Valley {
+pub fn reopened(valley: Valley) -> Valley {
   (read(write(valley, false)) else panic("a save should be readable")).valley
 }
 
@@ -20,8 +21,7 @@ test "a game is read back as it was written, paused or not" {
 }
 
 test "the save of a valley that has had work of every kind is just these bytes" {
-  var valley = Valley(1)
-  for _ in 0..1560 { valley.step() }
+  var valley = first_valley_at(1, tick: opening)
   for (tool, column, row) in [
     (Tool.cut, 50, 18),
     (Tool.hedge, 60, 17),
@@ -30,7 +30,7 @@ test "the save of a valley that has had work of every kind is just these bytes" 
     (Tool.apple, 79, 34),
     (Tool.clear, 54, 20),
   ] {
-    tool.apply(edit valley, row * columns + column)
+    tool.apply(edit valley, at(column, row))
   }
 
   expect (valley.trees.size, valley.saplings, valley.hedging) == (65, 6, 59)
@@ -64,9 +64,8 @@ test "reopening a valley brings no more hedging" {
 
 // The first valley on its second morning, with a new hedge down column 67.
 pub fn newly_hedged_valley() -> Valley {
-  var valley = Valley(1)
-  for _ in 0..day_length + calendar.sunrise { valley.step() }
-  for row in 6..=19 { valley.lay_hedge(row * columns + 67) }
+  var valley = first_valley_at(2, tick: calendar.sunrise)
+  for row in 6..=19 { valley.lay_hedge(at(67, row)) }
   valley
 }
 
@@ -83,7 +82,7 @@ pub fn save_from_before_wind(valley: Valley) -> Text {
 test "young hedges are reopened young, and a save from before there was wind has only grown ones" {
   set_time_limit(2m)
   valley = newly_hedged_valley()
-  expect young_hedges_in(reopened(valley).land) == List.filled_by(14, k => (6 + k) * columns + 67)
+  expect young_hedges_in(reopened(valley).land) == List.filled_by(14, k => at(67, 6 + k))
 
   game = read(save_from_before_wind(valley)) else panic("it should be readable")
   expect game.is_paused and game.valley.land == grown(valley.land)

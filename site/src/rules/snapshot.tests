@@ -1,23 +1,16 @@
+import ./fixtures { at, brook, cottage, first_hedge, first_valley_at, open_meadow, wood }
 import ./grid { columns }
 import ./valley { Valley }
 
-// These places are in the first valley.
-const open_meadow = 22 * columns + 76
-const first_hedge = 18 * columns + 46
-const cottage = 4 * columns + 33
-const wood = 2 * columns + 50
-const brook = 8 * columns + 42
-
 // The first valley on its second night, after work of every kind.
 pub fn tended_valley() -> Valley {
-  var valley = Valley(1)
-  for _ in 0..calendar.day_length + 3000 { valley.step() }
+  var valley = first_valley_at(2, tick: 3000)
   for k in [3, 1, 2] { valley.place_fan(open_meadow + 4 * k) }
   for cell in columns..columns + 10 { valley.lay_hedge(cell) }
   valley.cut_gap(first_hedge)
-  valley.clear(8 * columns + 30)
+  valley.clear(at(30, 8))
   valley.plant(open_meadow, :pear)
-  valley.plant(43 * columns + 33, :peach)
+  valley.plant(at(33, 43), :peach)
   valley
 }
 

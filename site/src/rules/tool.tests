@@ -1,21 +1,18 @@
 import random
-import ./calendar { Tick, day_length, first_light }
+import ./calendar { day_length, first_light }
+import ./fixtures {
+  at, cottage, crop_in, first_valley_at, low_peach, open_meadow, opening, run_to, tree_in,
+}
 import ./grid { columns }
 import ./land { Cover }
-import ./save
+import ./save { reopened }
 import ./tree { Tree }
 import ./valley { Harvest, Refusal }
-import ./wind { run_to }
-
-// These places are in the first valley.
-const open_meadow = 22 * columns + 76
-const low_peach = 41 * columns + 63
-const cottage = 4 * columns + 33
 
 fn planted_by(tool: Tool) -> (Str, Variety?) {
   var valley = Valley(1)
   tool.apply(edit valley, open_meadow)
-  (tool.label, valley.trees.first_where(tree => tree.cell == open_meadow)?.variety)
+  (tool.label, tree_in(valley, open_meadow)?.variety)
 }
 
 test "each tree's tool plants the variety on its label" {
@@ -40,10 +37,10 @@ test "digging up a grown tree gives no sapling, but digging up a sapling does" {
 
 test "a sapling that the frost killed is lost if it's dug up that spring, but given back in the next" {
   set_time_limit(2m)
-  var early = first_valley_at(opening)
+  var early = first_valley_at(1, tick: opening)
   Tool.peach.apply(edit early, at(57, 40))
   expect first_morning(edit early) == (58, 64, 562) and early.harvest().trees == 66
-  expect not tree_in(early, at(57, 40)).has_survived()
+  expect tree_in(early, at(57, 40))?.blossom == [0, 0, 0]
 
   var late = copy early
   Tool.clear.apply(edit early, at(57, 40))
@@ -58,7 +55,8 @@ test "a sapling that the frost killed is lost if it's dug up that spring, but gi
 test "neither a hedge nor a fan can stand in the cottage, or anywhere in its yard" {
   var valley = Valley(1)
   tool = each(Tool.hedge, Tool.fan)
-  yard = List.filled_by(grid.cell_count, cell => cell).filter(at => valley.land[at].cover == :yard)
+  yard =
+    List.filled_by(grid.cell_count, cell => cell).filter(cell => valley.land[cell].cover == :yard)
   expect yard.has(cottage)
   for cell in yard { expect tool.apply(edit valley, cell) fails Refusal.no_room }
   expect valley == Valley(1)
@@ -69,20 +67,6 @@ test "neither a hedge nor a fan can stand in the cottage, or anywhere in its yar
 
 // ## Grafting
 
-fn at(column: Int, row: Int) -> Cell { row * columns + column }
-
-const opening = 13 * calendar.steps_per_second
-
-fn first_valley_at(tick: Tick) -> Valley {
-  var valley = Valley(1)
-  run_to(edit valley, 1, tick: tick)
-  valley
-}
-
-fn tree_in(valley: Valley, cell: Cell) -> Tree {
-  valley.trees.first_where(tree => tree.cell == cell) else panic("there's no tree there")
-}
-
 // The trees in bloom, the percentage of blossom that's alive, and the baskets.
 fn first_morning(edit valley: Valley) -> (Int, Int, Int) {
   run_to(edit valley, 1)
@@ -91,11 +75,11 @@ fn first_morning(edit valley: Valley) -> (Int, Int, Int) {
 }
 
 test "a pear that stays clear of the fog bears 24 baskets as a peach, in just the same air" {
-  var valley = first_valley_at(opening)
+  var valley = first_valley_at(1, tick: opening)
   Tool.peach.apply(edit valley, at(60, 20))
   expect valley.saplings == 7 and valley.harvest() is Harvest { trees: 65, percent: 99, .. }
   expect tree_in(valley, at(60, 20)) == Tree(at(60, 20), :peach, age: 2)
-  expect valley.baskets_of(tree_in(valley, at(60, 20))) == 24
+  expect crop_in(valley, at(60, 20)) == (5, 24)
 
   expect first_morning(edit valley) == (58, 65, 580)
   air = valley.air
@@ -104,31 +88,31 @@ test "a pear that stays clear of the fog bears 24 baskets as a peach, in just th
 
 test "a graft lasts through a reload and into the next spring" {
   set_time_limit(2m)
-  var grafted = first_valley_at(opening)
+  var grafted = first_valley_at(1, tick: opening)
   Tool.peach.apply(edit grafted, at(60, 20))
-  var valley = (save.read(save.write(grafted, false)) else panic("it should be readable")).valley
+  var valley = reopened(grafted)
   expect valley == grafted
 
   run_to(edit valley, 2, tick: 0)
   expect valley.saplings == 14
   run_to(edit valley, 2)
-  expect valley.shelter(at(60, 20)) == 1 and valley.baskets_of(tree_in(valley, at(60, 20))) == 15
+  expect crop_in(valley, at(60, 20)) == (1, 15)
   expect valley.harvest().baskets == 494
 }
 
 test "a pear that's grafted to a peach loses all its blossom to the fog that comes later" {
-  var valley = first_valley_at(opening)
+  var valley = first_valley_at(1, tick: opening)
   Tool.peach.apply(edit valley, at(45, 23))
   expect first_morning(edit valley) == (57, 64, 558)
-  expect not tree_in(valley, at(45, 23)).has_survived()
+  expect tree_in(valley, at(45, 23))?.blossom == [0, 0, 0]
 }
 
 test "a freezing peach that's grafted to a pear gets no blossom back, but keeps its top bough" {
-  var valley = first_valley_at(opening)
+  var valley = first_valley_at(1, tick: opening)
   Tool.pear.apply(edit valley, at(75, 11))
-  expect tree_in(valley, at(75, 11)).blossom == [87_793, 100_000, 100_000]
+  expect tree_in(valley, at(75, 11))?.blossom == [87_793, 100_000, 100_000]
   expect first_morning(edit valley) == (59, 66, 564)
-  pear = tree_in(valley, at(75, 11))
+  pear = tree_in(valley, at(75, 11)) else panic("it should be standing")
   expect pear.living_blossom() / 3000 == 33 and valley.baskets_of(pear) == 2
 }
 
@@ -139,16 +123,16 @@ test "a graft that's refused for frost is allowed again once the bough in the wa
     (2610, some(Refusal.frosted)),
     (2611, none),
   ] {
-    var valley = first_valley_at(tick)
+    var valley = first_valley_at(1, tick: tick)
     expect refusal_of(edit valley, :pear, at(75, 11)) == refusal
-    tree = tree_in(valley, at(75, 11))
+    tree = tree_in(valley, at(75, 11)) else panic("it should be standing")
     expect (tree.variety == :pear) == (refusal is none)
     if tick == 2611 { expect tree.blossom == [0, 70_903, 100_000] }
   }
 }
 
 test "eight grafts use all the saplings, and a tree's own variety is refused before that is" {
-  var valley = first_valley_at(opening)
+  var valley = first_valley_at(1, tick: opening)
   for (column, row) in [
     (36, 20), (54, 20), (60, 20), (33, 23), (57, 23), (63, 23), (60, 26), (81, 29),
   ] {
@@ -166,7 +150,7 @@ test "eight grafts use all the saplings, and a tree's own variety is refused bef
 }
 
 test "a grafted sapling is dormant just if it was, and digging it up gives back only itself" {
-  var valley = first_valley_at(opening)
+  var valley = first_valley_at(1, tick: opening)
   (cell, tool, grafted) = each(
     (at(92, 12), Tool.apple, Tree(at(92, 12), :apple)),
     (at(69, 26), Tool.pear, Tree.dormant(at(69, 26), :pear)),
@@ -186,7 +170,7 @@ test "a grafted tree that has grown gives nothing back when it's dug up" {
 }
 
 test "a pear that stood above the fog can't be grafted in the morning to dodge the frost" {
-  var valley = first_valley_at(day_length - 1)
+  var valley = first_valley_at(1)
   before = copy valley
   for cell in [at(45, 23), at(54, 20), at(63, 29)] {
     expect Tool.peach.apply(edit valley, cell) fails Refusal.frosted
@@ -204,7 +188,7 @@ test "a pear that stood above the fog can't be grafted in the morning to dodge t
 }
 
 test "a late peach can't dodge the frost by being planted as a pear" {
-  var valley = first_valley_at(first_light - calendar.steps_per_second)
+  var valley = first_valley_at(1, tick: first_light - calendar.steps_per_second)
   Tool.pear.apply(edit valley, at(75, 7))
   expect Tool.peach.apply(edit valley, at(75, 7)) fails Refusal.frosted
 }
@@ -338,7 +322,7 @@ test "the tools agree with a plain list of things" (seed: Int) {
   for k in 0..4 { valley.plant(open_meadow + 3 * k, :pear) }
   for k in 0..50 { valley.lay_hedge(50 + k) }
 
-  corner = each(37 * columns + 52, 27)
+  corner = each(at(52, 37), at(27, 0))
   var model = Model.of(valley), dice = random.new(seed)
   for _ in 0..100 {
     tool = Tool.all[dice.below(Tool.all.size)]

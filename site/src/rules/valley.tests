@@ -1,15 +1,12 @@
+import ./fixtures { at, cottage, first_valley_at, open_meadow, run_to }
 import ./grid { meter }
 import ./land { Cover }
 import ./terrain { cell_under }
 
-fn Valley.run_until(edit self, tick: Tick) {
-  while @tick != tick { @step() }
-}
-
 test "left alone, a valley loses much of its blossom, but not all" {
   set_time_limit(2m)
   var valley = Valley(each(1..=6))
-  valley.run_until(calendar.sunrise)
+  run_to(edit valley, 1, tick: calendar.sunrise)
   harvest = valley.harvest()
   expect 35 <= harvest.percent <= 80
   expect 0 < harvest.survivors < harvest.trees
@@ -18,7 +15,7 @@ test "left alone, a valley loses much of its blossom, but not all" {
 test "the frost is deepest in the hollows, and the ridge has hardly any" {
   set_time_limit(2m)
   var valley = Valley(each(1..=3))
-  valley.run_until(calendar.sunrise)
+  run_to(edit valley, 1, tick: calendar.sunrise)
   for hollow in valley.terrain.hollows {
     expect valley.air.deepest[cell_under(hollow.center) else panic("it's inside")] > meter
   }
@@ -28,16 +25,15 @@ test "the frost is deepest in the hollows, and the ridge has hardly any" {
 
 test "a hedge at the foot of the ninth valley's steepest bank turns a film of air aside" {
   var valley = Valley(9)
-  (bank, foot) = (grid.columns + 92, 2 * grid.columns + 92)
+  (bank, foot) = (at(92, 1), at(92, 2))
   valley.lay_hedge(foot)
-  valley.run_until(2000)
+  run_to(edit valley, 1, tick: 2000)
   expect 0 < valley.air.deepest[bank] < meter / 20
   expect valley.air.deepest[foot] == 0
 }
 
 test "the sun clears all the fog, and the next spring starts afresh" {
-  var valley = Valley(1)
-  valley.run_until(day_length - 1)
+  var valley = first_valley_at(1)
   expect valley.air.pooled() == 0 and valley.air.drained > 0 and valley.air.mixed > 0
 
   valley.step()
@@ -54,7 +50,7 @@ test "in each weather, a night makes just its own cold, and the sun clears even 
   var valley = empty_valley()
   valley.year = year
   for edit plot in valley.land[grid.cell_count - grid.columns..] { plot.has_hedge = true }
-  valley.run_until(day_length - 1)
+  run_to(edit valley, year)
   meadows = 55 * 104 - 1
   expect valley.air.formed == meadows * 7 * degree_steps and valley.air.pooled() == 0
 }
@@ -100,8 +96,8 @@ test "gaps along the brook save at least half of the blossom that the fields wou
     }
   }
 
-  tended.run_until(calendar.sunrise)
-  neglected.run_until(calendar.sunrise)
+  run_to(edit tended, 1, tick: calendar.sunrise)
+  run_to(edit neglected, 1, tick: calendar.sunrise)
   expect tended.blossom_lost_in_fields() < neglected.blossom_lost_in_fields() / 2
 }
 
@@ -109,7 +105,7 @@ test "a fan keeps a hollow's air below a meter" {
   var valley = Valley(1)
   cell = valley.middle_of_hollow()
   valley.place_fan(cell)
-  valley.run_until(calendar.sunrise)
+  run_to(edit valley, 1, tick: calendar.sunrise)
   expect valley.air.deepest[cell] < meter
 }
 
@@ -176,8 +172,7 @@ test "clearing a tree leaves the fan that's beside it" {
 }
 
 test "a harvest earns saplings for the next spring" {
-  var valley = Valley(1)
-  valley.run_until(day_length - 1)
+  var valley = first_valley_at(1)
   baskets = valley.harvest().baskets
   valley.step()
   expect baskets > 80 and valley.saplings == 8 + baskets / 80 and valley.best_baskets == baskets
@@ -187,25 +182,25 @@ test "a sapling that's planted after the frost adds nothing to that morning's ha
   var valley = Valley(1)
   valley.tick = each(calendar.first_light, calendar.sunrise, day_length - 1)
   before = valley.harvest()
-  valley.plant(22 * grid.columns + 76, :peach)
+  valley.plant(open_meadow, :peach)
   expect valley.harvest() == before
 
   // It hasn't bloomed, so it hasn't grown either.
   valley.tick = day_length - 1
   valley.step()
-  expect valley.trees.last() == Tree(22 * grid.columns + 76, :peach)
+  expect valley.trees.last() == Tree(open_meadow, :peach)
 }
 
 test "a late sapling is dormant if the frost has been above its lowest bough, and not otherwise" {
   var valley = Valley(1)
-  cell = 7 * grid.columns + 75
-  valley.run_until(first_light - calendar.steps_per_second)
+  cell = at(75, 7)
+  run_to(edit valley, 1, tick: first_light - calendar.steps_per_second)
   expect (valley.air.deepest[cell] + 500) / grid.centimeter == 54
 
   (variety, is_dormant, figures) =
     each((Variety.peach, true, (58, 65, 562)), (Variety.pear, false, (59, 66, 564)))
   valley.plant(cell, variety)
-  valley.run_until(calendar.sunrise)
+  run_to(edit valley, 1, tick: calendar.sunrise)
   harvest = valley.harvest()
   expect (harvest.survivors, harvest.trees, harvest.baskets) == figures
   expect valley.trees.last()
@@ -281,17 +276,16 @@ test "a frozen sapling can't be dug up and planted again in full blossom" {
 }
 
 test "a tree that's dug up stays in that spring's figures, and leaves them in the next" {
-  var valley = Valley(1)
-  valley.run_until(calendar.sunrise)
+  var valley = first_valley_at(1, tick: calendar.sunrise)
   bare = valley.trees.filter(tree => not tree.has_survived())
   for tree in bare { valley.clear(tree.cell) }
   expect bare.size == 7
   expect valley.harvest() == Harvest { trees: 65, survivors: 58, percent: 65, baskets: 562 }
 
-  valley.clear(8 * grid.columns + 30)  // This is an unharmed apple.
+  valley.clear(at(30, 8))  // This is an unharmed apple.
   expect valley.harvest() == Harvest { trees: 65, survivors: 57, percent: 64, baskets: 550 }
 
-  valley.run_until(0)
+  run_to(edit valley, 2, tick: 0)
   expect valley.harvest() is Harvest { trees: 57, survivors: 57, percent: 100, .. }
 }
 
@@ -345,17 +339,17 @@ test "a spring's hedging runs out after 60 cells, and cutting gives none back" {
   expect valley.hedging == 0 and valley.lay_hedge(row + 60) fails Refusal.no_hedging
 
   valley.cut_gap(row + 30)
-  valley.run_until(2000)
+  run_to(edit valley, 1, tick: 2000)
   before = copy valley
   expect valley.lay_hedge(row + 30) fails Refusal.no_hedging
   expect valley.air.depths[row + 30] > 0 and valley == before
 
   // Any other refusal comes first, and a cell that's already hedged needs none.
   expect valley.lay_hedge(valley.trees[0].cell) fails Refusal.no_room
-  expect valley.lay_hedge(4 * row + 33) fails Refusal.no_room
+  expect valley.lay_hedge(cottage) fails Refusal.no_room
   expect valley.lay_hedge(row) succeeds
 
-  valley.run_until(day_length - 1)
+  run_to(edit valley, 1)
   expect valley.hedging == 0
   valley.step()
   expect valley.hedging == 60
@@ -372,7 +366,7 @@ test "hedging a cell twice uses one length, and what's left over doesn't carry t
 
 test "a hedge that's laid is young until the next spring, even where a grown one was just cut" {
   var valley = Valley(1)
-  (open, hedged) = (grid.columns + 50, 35 * grid.columns + 39)
+  (open, hedged) = (at(50, 1), at(39, 35))
   valley.tick = each(0, first_light, day_length - 1)
   for cell in [open, open, hedged] { valley.lay_hedge(cell) }
   expect young_hedges_in(valley.land) == [open]
@@ -380,7 +374,7 @@ test "a hedge that's laid is young until the next spring, even where a grown one
   valley.cut_gap(open)
   valley.cut_gap(hedged)
   valley.lay_hedge(hedged)
-  valley.run_until(day_length - 1)
+  run_to(edit valley, 1)
   expect young_hedges_in(valley.land) == [hedged]
 
   valley.step()

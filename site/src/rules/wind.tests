@@ -1,9 +1,8 @@
 import random
-import ./calendar { Tick, day_length }
+import ./fixtures { at, crop_in, first_valley_at, run_to, tree_in }
 import ./grid { cell_count, columns, rows }
 import ./land { Cover, hedges_in }
-import ./save
-import ./tree { Tree }
+import ./save { reopened }
 import ./valley { Valley }
 
 test "the first spring is calm, and then the wind goes round from the west, over and over" {
@@ -12,8 +11,6 @@ test "the first spring is calm, and then the wind goes round from the west, over
   expect List.filled_by(4, k => wind_in(first + k).label)
     == ["West wind", "South wind", "East wind", "North wind"]
 }
-
-fn at(column: Int, row: Int) -> Cell { row * columns + column }
 
 fn in_a_west_wind(column: Int, row: Int) -> Int {
   Wind.west.shelter(Valley(1).land, at(column, row))
@@ -91,30 +88,10 @@ test "shelter agrees with a search of the whole valley, up to its edges and corn
 
 // ## What the wind costs
 
-// It stops at the spring's last step, unless it's given an earlier one.
-pub fn run_to(edit valley: Valley, year: Int, tick: Tick = day_length - 1) {
-  while (valley.year, valley.tick) != (year, tick) { valley.step() }
-}
-
-fn morning_of(year: Int) -> Valley {
-  var valley = Valley(1)
-  run_to(edit valley, year)
-  valley
-}
-
 // The percentage of blossom that's alive, the baskets, and what the wind cost.
 fn figures(valley: Valley) -> (Int, Int, Int) {
   harvest = valley.harvest()
   (harvest.percent, harvest.baskets, harvest.wind_cost)
-}
-
-fn tree_at(valley: Valley, column: Int, row: Int) -> Tree {
-  valley.trees.first_where(tree => tree.cell == at(column, row)) else panic("there's no tree")
-}
-
-// The shelter of the tree that's there, and its baskets.
-fn crop_at(valley: Valley, column: Int, row: Int) -> (Int, Int) {
-  (valley.shelter(at(column, row)), valley.baskets_of(tree_at(valley, column, row)))
 }
 
 // The last figures are from the program as it was before there was wind: the liters that formed,
@@ -151,17 +128,16 @@ test "left alone, the second valley bears 522 baskets in a calm, and then 409 in
 
 test "a tree loses a tenth of its baskets for each open lane, and the whole loss is rounded down" {
   set_time_limit(2m)
-  valley = morning_of(2)
-  peaches = [(45, 35), (75, 17), (72, 32), (78, 8)]
-  expect peaches.all(((column, row)) => tree_at(valley, column, row).baskets() * 2 == 24)
-  expect peaches.map(((column, row)) => crop_at(valley, column, row))
-    == [(5, 24), (3, 20), (2, 17), (0, 12)]
-  expect crop_at(valley, 36, 26) == (4, 6)
+  valley = first_valley_at(2)
+  peaches = [at(45, 35), at(75, 17), at(72, 32), at(78, 8)]
+  expect peaches.all(cell => tree_in(valley, cell) is some(tree) and tree.baskets() * 2 == 24)
+  expect peaches.map(cell => crop_in(valley, cell)) == [(5, 24), (3, 20), (2, 17), (0, 12)]
+  expect crop_in(valley, at(36, 26)) == (4, 6)
 }
 
 test "a hedge shelters only if it was laid before the spring began, but dams the cold either way" {
   set_time_limit(2m)
-  var early = morning_of(1), late = copy early
+  var early = first_valley_at(1), late = copy early
   late.step()
   for row in 6..=19 {
     early.lay_hedge(at(67, row))
@@ -170,8 +146,8 @@ test "a hedge shelters only if it was laid before the spring began, but dams the
 
   run_to(edit early, 2)
   run_to(edit late, 2)
-  expect early.harvest().baskets == 522 and crop_at(early, 78, 8) == (5, 24)
-  expect late.harvest().baskets == 483 and crop_at(late, 78, 8) == (0, 12)
+  expect early.harvest().baskets == 522 and crop_in(early, at(78, 8)) == (5, 24)
+  expect late.harvest().baskets == 483 and crop_in(late, at(78, 8)) == (0, 12)
   expect (late.air.formed, late.air.mixed, late.air.drained)
     == (340_099_200, 218_576_396, 121_522_804)
   expect early.air == late.air and early.trees == late.trees
@@ -179,16 +155,16 @@ test "a hedge shelters only if it was laid before the spring began, but dams the
 
 test "cutting takes shelter at once, and neither laying the hedge again nor a reload restores it" {
   set_time_limit(2m)
-  var valley = morning_of(2)
+  var valley = first_valley_at(2)
   three = [at(38, 34), at(39, 35), at(40, 36)]
   for cell in three { valley.lay_hedge(cell) }
   expect valley.harvest().baskets == 483 and valley.hedging == 60
 
   valley.cut_gap(at(39, 35))
-  expect valley.harvest().baskets == 466 and crop_at(valley, 45, 35) == (2, 17)
+  expect valley.harvest().baskets == 466 and crop_in(valley, at(45, 35)) == (2, 17)
 
   for cell in three { valley.lay_hedge(cell) }
-  valley = (save.read(save.write(valley, true)) else panic("it should be readable")).valley
+  valley = reopened(valley)
   expect land.young_hedges_in(valley.land) == three
   expect valley.harvest().baskets == 466 and valley.hedging == 57
 
@@ -198,7 +174,7 @@ test "cutting takes shelter at once, and neither laying the hedge again nor a re
 
 test "cutting every hedge saves the most blossom, but three gaps bear the most fruit" {
   set_time_limit(2m)
-  var valley = morning_of(1)
+  var valley = first_valley_at(1)
   gaps: List<Cell> = [at(47, 18), at(55, 32), at(60, 44)]
   (cuts, expected, best) =
     each((hedges_in(valley.land), (90, 440, 440), 562), (gaps, (88, 578, 276), 578))
