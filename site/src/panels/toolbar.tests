@@ -1,5 +1,5 @@
 import test_tabs { BrowserTab, css, wait }
-import ../viewer { open_undrawn }
+import ../viewer { desktop, open_valley }
 
 with test_tabs
 
@@ -15,7 +15,7 @@ fn expect_buttons_in_reach(tab: BrowserTab, width: Int, height: Int) {
 
 test "on phones and a tablet, held either way, Help and New valley can be tapped" {
   set_time_limit(10m)
-  tab = open_undrawn(size: (390, 800), has_touch: true)
+  tab = open_valley(size: (390, 800), has_touch: true, is_paused: true)
   for (width, height) in [
     (844, 390), (852, 393), (915, 412), (932, 430), (834, 1194), (320, 568), (568, 320),
   ] {
@@ -35,7 +35,7 @@ test "on phones and a tablet, held either way, Help and New valley can be tapped
 // The style sheet's layouts change at round numbers, so it tries those and a pixel more.
 test "at any size from 320 by 568 up, each button is in reach, fits its label and fits a finger" {
   set_time_limit(20m)
-  tab = open_undrawn(has_touch: each(true, false))
+  tab = open_valley(size: desktop, has_touch: each(true, false), is_paused: true)
   for round in 320..=1600 by 20 {
     for (width, height) in [(round, 568), (round + 1, if round < 568 { 900 } else { 320 })] {
       tab.resize(width, height)

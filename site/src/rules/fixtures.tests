@@ -8,8 +8,15 @@ pub fn at(column: Int, row: Int) -> Cell { row * columns + column }
 
 // These places are in the first valley.
 pub const open_meadow = at(76, 22)
+pub const hillside = at(92, 12)
+pub const hollow = at(33, 43)
 pub const first_hedge = at(46, 18)
+pub const last_hedge = at(57, 44)
+pub const below_hedge = at(70, 47)
+pub const high_peach = at(78, 38)
+pub const middling_peach = at(72, 38)
 pub const low_peach = at(63, 41)
+pub const dry_pear = at(60, 20)
 pub const cottage = at(33, 4)
 pub const wood = at(50, 2)
 pub const brook = at(42, 8)
