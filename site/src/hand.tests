@@ -1,23 +1,17 @@
-// What the pointer and the keys work on. A pixel is in a window of 1440 by 810, unless one is
-// given.
+// What the mouse or a finger works on. keyboard.tests has the keys.
 import test_tabs { BrowserTab, css, wait }
-import ./rules/fixtures { at, run_to, tree_in }
+import ./rules/fixtures { at, dry_pear, high_peach, open_meadow, run_to }
 import ./rules/land
 import ./rules/tool { Tool }
 import ./rules/tree { Variety }
 import ./rules/valley { Valley }
 import ./viewer {
-  blossom_shown, desktop, drag, hint_for, notices, open_valley, point_at, press_keys, reload,
-  saved_game, tap_at, use_at,
+  blossom_shown, brightness_at, click_at, count_around, crown_of, desktop, drag, hint_for,
+  in_a_calm, is_pink, is_woven, notices, open_valley, pass_time, pixel_of, point_at, press_keys,
+  reload, saved_game, saved_variety, tap_at, tree_count, use_at,
 }
 
 with test_tabs
-
-fn saved_variety(tab: BrowserTab, cell: Cell) -> Variety? {
-  tree_in(saved_game(tab).valley, cell)?.variety
-}
-
-fn tree_count(tab: BrowserTab) -> Int { saved_game(tab).valley.trees.size }
 
 fn baskets_by_morning(tab: BrowserTab) -> Int {
   var valley = saved_game(tab).valley
@@ -62,6 +56,14 @@ test "a tool on a pear's top blossom leaves the pear behind it alone" {
   tab.click("Move")
   use_at(tab, label, (470.0, 521.0))
   expect saved_variety(tab, at(33, 35)) == after and saved_variety(tab, at(33, 29)) == :pear
+}
+
+test "a finger's tap on a tree grafts it" {
+  set_time_limit(10m)
+  tab = open_valley(has_touch: true)
+  tab.tap("Apple")
+  tap_at(tab, pixel_of(dry_pear, above: 3.0))
+  expect blossom_shown(tab) == "Apple blossom at 0.8 to 1.8 m, 100% alive"
 }
 
 test "Fan and Lay hedge work on the ground behind a pear's crown, while the side view shows the pear" {
@@ -154,7 +156,104 @@ test "a mouse's drag from a pear cuts nothing, and one from a hedge cuts on behi
   expect every k in 1..columns.size { columns[k] - columns[k - 1] <= 1 }
 }
 
+// ## Laying hedges
+
+test "a quick drag lays a hedge along its whole way" {
+  set_time_limit(10m)
+  tab = open_valley(is_drawn: true)
+  expect count_around(tab, pixel_of(open_meadow, above: 0.9), is_woven) < 3
+  tab.click("Lay hedge")
+  drag(tab, pixel_of(open_meadow - 6), pixel_of(open_meadow + 6))
+  pass_time(tab, 200ms)
+  expect count_around(tab, pixel_of(open_meadow, above: 0.9), is_woven) > 10
+}
+
+test "a quick drag that ends in the sky lays a hedge all the way up to the ridge" {
+  set_time_limit(10m)
+  tab = open_valley(is_paused: true)
+  tab.click("Lay hedge")
+  drag(tab, pixel_of(at(90, 22)), pixel_of(at(90, 0), above: 3.0))
+  for row in [22, 11, 0] {
+    point_at(tab, pixel_of(at(90, row)))
+    expect tab.has_text(css(".probe"), "A young hedge")
+  }
+}
+
+test "choosing Remove by its key in the middle of a drag digs up no tree" {
+  set_time_limit(10m)
+  tab = open_valley(is_paused: true)
+  tab.click("Lay hedge")
+  point_at(tab, pixel_of(high_peach + 12))
+  tab.pointer_down()
+  tab.press("7")
+  point_at(tab, pixel_of(high_peach))
+  tab.pointer_up()
+  point_at(tab, crown_of(high_peach))
+  expect tab.has_text(css(".probe"), "Peach blossom")
+}
+
+test "a drag keeps the tool that it began with, whichever is chosen meanwhile" {
+  set_time_limit(10m)
+  tab = open_valley(is_paused: true)
+  for k, tool in Tool.all {
+    start = at(85, 18 + 2 * k)
+    tab.click("Lay hedge")
+    point_at(tab, pixel_of(start))
+    tab.pointer_down()
+    tab.press("{k + 1}")
+    point_at(tab, pixel_of(start + 7))
+    tab.pointer_up()
+    expect tab.attribute(tool.label, "aria-pressed") == "true"
+
+    tab.click("Lay hedge")
+    point_at(tab, pixel_of(start + 7))
+    expect tab.texts(css(".probe p"))
+      == ["A young hedge, with 0.00 m of cold air on top", in_a_calm]
+  }
+}
+
+test "on a phone, every button is on the screen, and a pinch lays no hedge" {
+  set_time_limit(10m)
+  tab = open_valley(size: (390, 800), has_touch: true)
+  for label in ["Cut gap", "Remove", "Shelter", "Pause", "Help"] {
+    box = tab.bounding_box(label)
+    expect box.x >= 0.0 and box.x + box.width <= 390.0 and box.y + box.height <= 800.0
+  }
+
+  tab.tap("Lay hedge")
+  tab.finger_down(css("canvas"), 200.0, 450.0)
+  tab.finger_down(css("canvas"), 240.0, 450.0, finger: 2)
+  tab.finger_move(css("canvas"), 280.0, 450.0, finger: 2)
+  tab.finger_up(finger: 2)
+  tab.finger_up()
+  expect tab.has_text(css(".probe"), "Mown grass")
+}
+
 // ## A view that moves under the pointer
+
+test "the wheel zooms in, a tool still works under the pointer, and a drag moves the view" {
+  set_time_limit(10m)
+  tab = open_valley()
+  tab.scroll_by(css("canvas"), 0.0, -600.0)
+  tab.click("Peach")
+  tab.click("Pause")
+  pass_time(tab, 200ms)
+  expect brightness_at(tab, (300.0, 43.0)) < 150  // The moon was there.
+
+  // These helpers still go by the first view, so here a place just stands for a pixel.
+  aside = open_meadow - 5
+  expect count_around(tab, pixel_of(open_meadow, above: 1.5), is_pink) == 0
+  click_at(tab, pixel_of(open_meadow))
+  pass_time(tab, 200ms)
+  expect count_around(tab, pixel_of(open_meadow, above: 1.5), is_pink) > 3
+
+  tab.pointer_down()
+  point_at(tab, pixel_of(aside))
+  tab.pointer_up()
+  pass_time(tab, 200ms)
+  expect count_around(tab, pixel_of(open_meadow, above: 1.5), is_pink) == 0
+  expect count_around(tab, pixel_of(aside, above: 1.5), is_pink) > 3
+}
 
 test "after a zoom by key, Enter digs up the tree that's now under the mouse" {
   set_time_limit(10m)
@@ -211,142 +310,5 @@ test "however the view moves, the tool is on what's under the mouse" {
     point_at(tab, (600.0, 300.0))
     point_at(tab, (720.0, 405.0))
     expect not shown.is_empty() and shown == tab.texts(css(".probe p"))
-  }
-}
-
-// ## The keyboard
-
-fn tab_to(tab: BrowserTab, label: Str) {
-  for _ in 0..30 {
-    if tab.is_focused(label) { return }
-    tab.press("tab")
-  }
-
-  panic("Tab doesn't reach it")
-}
-
-// At the opening zoom, a pear is at this pixel.
-fn is_zoomed_out(tab: BrowserTab) -> Bool {
-  point_at(tab, (1215.0, 485.0))
-  tab.has_text(css(".probe"), "Pear blossom")
-}
-
-test "with no click on the picture, Left, Left and Enter place a fan, and + zooms in" {
-  set_time_limit(10m)
-  tab = open_valley(size: desktop, is_paused: true)
-  if each(true, false) { tab.click("Fan") } else { tab.press("3") }
-  press_keys(tab, ["left", "left", "enter"])
-  expect saved_game(tab).valley.fans == [at(50, 23)]
-  tab.press("+")
-  expect not is_zoomed_out(tab)
-}
-
-test "from a pear's crown, the arrows start at the pear with Cut gap, and behind it with Fan" {
-  set_time_limit(10m)
-  tab = open_valley(size: desktop, is_paused: true)
-  tab.press("3")
-  point_at(tab, (838.0, 405.0))
-  press_keys(tab, ["down", "enter"])
-  expect tab.has_text(css(".probe"), "A hedge") and notices(tab) == ["There isn't room here."]
-  expect saved_game(tab).valley.fans.is_empty()
-
-  reload(tab)
-  point_at(tab, (838.0, 405.0))
-  press_keys(tab, ["down", "3", "enter"])
-  expect saved_game(tab).valley.fans == [at(60, 21)]
-}
-
-test "Space and Enter leave the tree that the mouse rests on, until an arrow has moved the tool" {
-  set_time_limit(10m)
-  tab = open_valley(size: desktop, is_paused: true)
-  tab.click("Remove")
-  point_at(tab, (838.0, 405.0))
-  press_keys(tab, ["space", "enter"])
-  expect tree_count(tab) == 65
-  press_keys(tab, ["left", "right", "space"])
-  expect saved_variety(tab, at(60, 20)) is none and tree_count(tab) == 64
-}
-
-test "Alt with an arrow, and Ctrl with +, are left to the browser" {
-  set_time_limit(10m)
-  tab = open_valley(size: desktop, is_paused: true)
-  press_keys(tab, ["3", "left", "left", "alt+left", "enter"])
-  expect saved_game(tab).valley.fans == [at(50, 23)]
-  expect is_zoomed_out(tab)
-  tab.press("ctrl++")
-  expect tab.has_text(css(".probe"), "Pear blossom") and is_zoomed_out(tab)
-}
-
-test "once the help is closed by its button, Enter doesn't open it again" {
-  set_time_limit(10m)
-  tab = open_valley(size: desktop, is_paused: true)
-  for label in ["Fan", "Help", "Back to the valley"] { tab.click(label) }
-  tab.press("enter")
-  expect tab.count(css(".help")) == 0
-
-  // One cell to the left is a pear, so the Fan tool is refused there.
-  press_keys(tab, ["left", "enter"])
-  expect tab.count(css(".help")) == 0 and notices(tab) == ["There isn't room here."]
-  press_keys(tab, ["left", "enter"])
-  expect saved_game(tab).valley.fans == [at(50, 23)]
-}
-
-test "Enter and Space press a button that Tab has reached, and use no tool" {
-  set_time_limit(10m)
-  tab = open_valley(size: desktop, is_paused: true)
-  press_keys(tab, ["3", "left"])
-  tab_to(tab, "Hurry")
-  for (key, is_hurrying) in [("enter", "true"), ("space", "false")] {
-    tab.press(key)
-    expect tab.attribute("Hurry", "aria-pressed") == is_hurrying
-    expect tab.texts(css(".hint b")) == ["3 spare."]
-  }
-}
-
-test "while a dialog is open, no key moves the tool or the view, or uses the tool" {
-  set_time_limit(10m)
-  (key, close) = each(("?", "Back to the valley"), ("n", "Cancel"))
-  tab = open_valley(size: desktop, is_paused: true)
-  tab.set_storage_full(true)
-  press_keys(tab, ["p", "p", "3", "left", key, "left", "left", "+"])
-
-  // A notice can be dismissed over a dialog, which may leave the focus outside it.
-  tab.set_storage_full(false)
-  tab.click(css(".toast button"))
-  press_keys(tab, ["left", "left", "+"])
-  tab.click(close)
-  expect tab.texts(css(".hint b")) == ["3 spare."]
-  press_keys(tab, ["left", "enter"])
-  expect saved_game(tab).valley.fans == [at(50, 23)] and is_zoomed_out(tab)
-}
-
-type Way = mouse | finger | keyboard
-
-test "after any button, however it's used, the keys work the valley and press no button" {
-  set_time_limit(20m)
-  way = each(Way.mouse, Way.finger, Way.keyboard)
-  tab = open_valley(size: desktop, has_touch: way == :finger, is_paused: true)
-  labels = ["Shelter", "Pause", "Hurry", "New valley", "Help"] + Tool.all.map(tool => tool.label)
-  for k, label in labels {
-    match way {
-      :mouse => tab.click(label)
-      :finger => tab.tap(label)
-      :keyboard => {
-        tab_to(tab, label)
-        tab.press("enter")
-      }
-    }
-
-    if tab.count(css("dialog")) > 0 { tab.press("escape") }
-    tab.press("+")
-    expect not is_zoomed_out(tab)
-    press_keys(tab, ["0", "2"])
-    expect is_zoomed_out(tab)
-
-    lit = tab.count(css(`[aria-pressed="true"]`))
-    point_at(tab, (1100.0 + 14.0 * F64(k), 400.0))
-    press_keys(tab, ["down", "enter"])
-    expect tab.texts(css(".hint b")) == ["{59 - k} lengths left."]
-    expect tab.count(css(`[aria-pressed="true"]`)) == lit and tab.count(css("dialog")) == 0
   }
 }

@@ -2,10 +2,11 @@
 import shading { Vec2, vec2 }
 import test_tabs { BrowserTab, TestColor, css, open_blank_tab, wait }
 import ./rules/calendar { Tick }
-import ./rules/fixtures { at, first_valley_at }
+import ./rules/fixtures { at, first_valley_at, tree_in }
 import ./rules/grid { Cell }
 import ./rules/save { Game }
 import ./rules/terrain { Terrain, place_of }
+import ./rules/tree { Variety }
 import ./rules/valley { Valley }
 import ./scene/camera { Viewport }
 import ./scene/picture
@@ -142,6 +143,12 @@ pub fn saved_game(tab: BrowserTab) -> Game {
     else panic("it's unreadable")
 }
 
+pub fn saved_variety(tab: BrowserTab, cell: Cell) -> Variety? {
+  tree_in(saved_game(tab).valley, cell)?.variety
+}
+
+pub fn tree_count(tab: BrowserTab) -> Int { saved_game(tab).valley.trees.size }
+
 pub fn hint_for(tab: BrowserTab, label: Str) -> Text {
   tab.click(label)
   tab.texts(css(".hint b")).join("")
@@ -173,6 +180,12 @@ pub fn figures(tab: BrowserTab) -> List<Text> { tab.texts(css(".blossom b, .repo
 pub fn ledger(tab: BrowserTab) -> List<Int> {
   tab.texts(css(".ledger dd"))
     .map(text => text.replace(",", "").replace(" L", "").to_int() else panic("not a number"))
+}
+
+pub fn formed_in_a_second(tab: BrowserTab) -> Int {
+  before = ledger(tab)[0]
+  wait(1s)
+  ledger(tab)[0] - before
 }
 
 // The ledger tells how far a valley of our own has to run to match the page's.

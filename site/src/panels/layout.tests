@@ -1,5 +1,7 @@
+// That the buttons and the panels fit on the screen.
 import test_tabs { BrowserTab, css, wait }
-import ../viewer { desktop, open_valley }
+import ../rules/calendar
+import ../viewer { desktop, open_valley, open_valley_at, point_at }
 
 with test_tabs
 
@@ -49,4 +51,29 @@ test "at any size from 320 by 568 up, each button is in reach, fits its label an
       }
     }
   }
+}
+
+test "on a small phone, a windy morning's panels are all clear of each other, and the help fits" {
+  set_time_limit(10m)
+  tab = open_valley_at(calendar.day_length - 900, year: 2)
+  (width, height, peach) = each((360, 640, (280.0, 465.0)), (740, 360, (520.0, 255.0)))
+  tab.resize(width, height)
+  wait(200ms)
+  tab.click("Shelter")
+  tab.click("Apple")  // This has the longest hint.
+  point_at(tab, peach)
+  expect tab.count(css(".legend, .report, .crop")) == 3
+
+  boxes = tab.bounding_boxes(css(".almanac, .ledger, .probe, .hint, .tools button"))
+  for k, box in boxes {
+    expect box.x >= 0.0 and box.x + box.width <= F64(width) and box.y + box.height <= F64(height)
+    expect not boxes[..k].any(other => other.overlaps(box))
+  }
+
+  tab.click("Help")
+  expect tab.bounding_box(css(".help h2")).y > 0.0
+  expect tab.has_text(css(".help"), "gives no shelter until next spring")
+  expect tab.has_text(css(".shortcuts"), "Shelter") and not tab.overflows_horizontally(css(".help"))
+  tab.click("Back to the valley")
+  expect tab.count(css(".help")) == 0
 }
