@@ -212,14 +212,9 @@ test "a drag keeps the tool that it began with, whichever is chosen meanwhile" {
   }
 }
 
-test "on a phone, every button is on the screen, and a pinch lays no hedge" {
+test "on a phone, a pinch lays no hedge" {
   set_time_limit(10m)
   tab = open_valley(size: (390, 800), has_touch: true)
-  for label in ["Cut gap", "Remove", "Shelter", "Pause", "Help"] {
-    box = tab.bounding_box(label)
-    expect box.x >= 0.0 and box.x + box.width <= 390.0 and box.y + box.height <= 800.0
-  }
-
   tab.tap("Lay hedge")
   tab.finger_down(css("canvas"), 200.0, 450.0)
   tab.finger_down(css("canvas"), 240.0, 450.0, finger: 2)

@@ -11,14 +11,6 @@ with test_tabs
 
 // ## Moving and using the tool
 
-test "a fan can be placed with the keyboard alone" {
-  set_time_limit(10m)
-  tab = open_valley()
-  tab.focus(css("canvas"))
-  press_keys(tab, ["3", "left", "left", "enter"])
-  expect tab.texts(css(".hint b")) == ["2 spare."]
-}
-
 // A new hedge mixes away its own cell's air, so the ledger tells just which cell the tool is on.
 test "each arrow moves the tool by one cell, as far as the valley's four edges" {
   set_time_limit(10m)

@@ -19,7 +19,7 @@ test "on phones and a tablet, held either way, Help and New valley can be tapped
   set_time_limit(10m)
   tab = open_valley(size: (390, 800), has_touch: true, is_paused: true)
   for (width, height) in [
-    (844, 390), (852, 393), (915, 412), (932, 430), (834, 1194), (320, 568), (568, 320),
+    (390, 800), (844, 390), (852, 393), (915, 412), (932, 430), (834, 1194), (320, 568), (568, 320),
   ] {
     tab.resize(width, height)
     expect_buttons_in_reach(tab, width, height)
