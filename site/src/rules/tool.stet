@@ -1,7 +1,7 @@
 // What the keeper can do to a cell.
 import ./grid { Cell }
 import ./tree { Variety }
-import ./valley { Valley, can_graft, is_graft, spares_air, spares_all_but_variety, spares_blossom }
+import ./valley { Valley, can_graft, is_graft, keeps_varieties, spares_air, spares_trees }
 
 pub table Tool | label: Str  | hint: Str {
   cut          | "Cut gap"   | "Fog freezes the blossom. Click a hedge to cut a gap and drain it."
@@ -18,8 +18,8 @@ pub fn Tool.variety(self) -> Variety? { Variety.from_name(@name) }
 pub fn Tool.apply(self, edit valley: Valley, cell: Cell) {
   spec is_grafting = @variety() is not none and any tree in old valley.trees { tree.cell == cell }
   claim if fails { identical(valley, old valley) }
-  claim spares_all_but_variety(old valley.trees, valley.trees)
-  claim is_grafting or spares_blossom(old valley.trees, valley.trees)
+  claim spares_trees(old valley.trees, valley.trees)
+  claim is_grafting or keeps_varieties(old valley.trees, valley.trees)
 
   // No tool makes cold air or moves any, and only a hedge takes some away, from this one cell.
   claim spares_air(old valley, valley)

@@ -71,15 +71,17 @@ pub type Valley {
   claim every plot in @land { not (plot.cover == :yard and plot.has_hedge) }
   claim every fan in @fans { @land[fan].cover != :yard }
 
-  // These hold of all the keeper's work, including any kind that's added later.
-  claim every pub method except [step, graft] { spares_blossom(old @trees, @trees) }
-  claim every pub method except [step] { spares_all_but_variety(old @trees, @trees) }
+  // ## What all work keeps
+  // `step` is the passing of time. Any other method that changes a valley is the keeper's work, and
+  // that includes any that's added later.
+
+  // No work harms a standing tree, moves the air or takes any time.
+  claim every pub method except [step] { spares_trees(old @trees, @trees) }
   claim every pub method except [step] { spares_air(old self, self) }
   claim every pub method except [step] { @tick == old @tick and @year == old @year }
 
   // No work undoes the frost: it can't make a sapling good again, or add blossom after the night.
   claim every pub method except [step] { @good_saplings() <= old @good_saplings() }
-  claim every pub method except [step, graft] { @good_saplings() == old @good_saplings() }
   claim every pub method except [step] {
     if @tick >= first_light {
       every tree in @trees { stood_among(old @trees, tree) or tree.living_blossom() == 0 }
@@ -116,6 +118,14 @@ pub type Valley {
   claim every pub method except [step] {
     every cell: Cell { @shelter(cell) <= (old self).shelter(cell) }
   }
+
+  // ## What only a graft may change
+
+  // It's the only work that changes a standing tree's variety.
+  claim every pub method except [step, graft] { keeps_varieties(old @trees, @trees) }
+
+  // It's the only work that uses up a good sapling, since a graft takes one for its wood.
+  claim every pub method except [step, graft] { @good_saplings() == old @good_saplings() }
 
 pub fn Valley.new(seed: Int) -> Valley {
   claim result.air.formed == 0 and every cell: Cell { result.air.deepest[cell] == 0 }

@@ -15,15 +15,8 @@ internal spec fn Valley.good_saplings(self) -> Int {
   @saplings + @trees.count(tree => tree.is_fresh())
 }
 
-// Each tree is just as it was, unless it's a new sapling in a cell that had no tree.
-pub spec fn spares_blossom(before: [Tree], after: [Tree]) -> Bool {
-  every tree in after {
-    before.has(tree) or (tree.is_fresh() and every other in before { other.cell != tree.cell })
-  }
-}
-
-// The same, except that a tree may have changed its variety.
-pub spec fn spares_all_but_variety(before: [Tree], after: [Tree]) -> Bool {
+// Each tree stood there before, unless it's a new sapling in a cell that had no tree.
+pub spec fn spares_trees(before: [Tree], after: [Tree]) -> Bool {
   every tree in after {
     stood_among(before, tree)
       or (tree.is_fresh() and every other in before { other.cell != tree.cell })
@@ -33,6 +26,13 @@ pub spec fn spares_all_but_variety(before: [Tree], after: [Tree]) -> Bool {
 // Whether it was one of those trees, in the same place and with the same age and blossom.
 spec fn stood_among(before: [Tree], tree: Tree) -> Bool {
   any other in before { other.grafted(tree.variety) == tree }
+}
+
+// Variety is all that `spares_trees` leaves open, so with this a standing tree is just as it was.
+pub spec fn keeps_varieties(before: [Tree], after: [Tree]) -> Bool {
+  every tree in after {
+    every other in before { other.cell != tree.cell or other.variety == tree.variety }
+  }
 }
 
 // A new hedge mixes away the air in its own cell. No other air is touched, and nor is the frost.
