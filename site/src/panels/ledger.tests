@@ -15,7 +15,7 @@ test "the ledger on the page adds up to the liter" {
     [formed, pooled, mixed, drained] = ledger(tab) else panic("there are four entries")
     expect formed == pooled + mixed + drained
 
-    // This early in the night, most of it is still here, and the wind has taken the least.
+    // This early in the night, most of it is still here, and the least has mixed away.
     expect pooled > drained > mixed > 0
     pass_time(tab, 500ms)
   }

@@ -11,7 +11,7 @@ table icon_of(tool: Tool) -> icons.Drawing {
   :hedge                    => icons.fence
   :fan                      => icons.fan
   :peach or :apple or :pear => icons.flower
-  :clear                    => icons.shovel
+  :remove                   => icons.shovel
 }
 
 pub view Toolbar(...footer) {

@@ -85,8 +85,8 @@ pub fn Air.slide(edit self, land: Land) {
   (@depths, @currents) = (depths, currents)
 }
 
-// Each cell loses a share of its air to the fans, or `everywhere` to the wind and the sun if that's
-// more. The share is rounded up, so that the last few liters go too.
+// Each cell loses a share of its air to the fans, or `everywhere` to the weather if that's more.
+// The share is rounded up, so that the last few liters go too.
 pub fn Air.mix(edit self, fans: Stirring, everywhere: Share) {
   claim every cell: Cell {
     @depths[cell] == (old @depths)[cell] * (whole_share - max(fans[cell], everywhere)) / whole_share
@@ -103,7 +103,7 @@ pub fn Air.mix(edit self, fans: Stirring, everywhere: Share) {
 }
 
 // Mixes away all the air in one cell.
-pub fn Air.clear(edit self, cell: Cell) {
+pub fn Air.mix_away(edit self, cell: Cell) {
   claim every other: Cell {
     @depths[other] == if other == cell { 0 } else { (old @depths)[other] }
   }

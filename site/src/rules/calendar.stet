@@ -1,8 +1,8 @@
 // Each spring has one night of frost, and the world plays those nights one after another.
 import ./air { Degrees, Share, whole_share }
 
-// `wind` is the share of the cold air that mixes away in each step.
-pub table Weather | label: Str     | degrees: Degrees | wind: Share {
+// `night_mixing` is the share of the cold air that mixes away by itself in each step.
+pub table Weather | label: Str     | degrees: Degrees | night_mixing: Share {
   light           | "Light frost"  | 2                | 6
   keen            | "Keen frost"   | 3                | 4
   hard            | "Hard frost"   | 5                | 3
@@ -45,7 +45,7 @@ const sunshine: Share = whole_share / 80
 pub fn Weather.mixing_at(self, tick: Tick) -> Share {
   dawn_length = sunrise - first_light
   elapsed = (tick - first_light).clamp(0, dawn_length)
-  max(@wind, sunshine * elapsed * elapsed / (dawn_length * dawn_length))
+  max(@night_mixing, sunshine * elapsed * elapsed / (dawn_length * dawn_length))
 }
 
 expect phase_at(nightfall - 1) == :dusk and phase_at(nightfall) == :night

@@ -1,4 +1,4 @@
-test "each weather has its own frost and wind, from nightfall until first light" {
+test "each weather has its own frost and mixing, from nightfall until first light" {
   tick: Tick = each(nightfall, 4000, first_light - 1)
   figures = Weather.all.map(
     weather => (weather.label, Int(weather.degrees_at(tick)), Int(weather.mixing_at(tick)))

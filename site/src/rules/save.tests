@@ -28,7 +28,7 @@ test "the save of a valley that has had work of every kind is just these bytes" 
     (Tool.fan, 74, 18),
     (Tool.peach, 60, 20),
     (Tool.apple, 79, 34),
-    (Tool.clear, 54, 20),
+    (Tool.remove, 54, 20),
   ] {
     tool.apply(edit valley, at(column, row))
   }

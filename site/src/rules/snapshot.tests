@@ -8,7 +8,7 @@ pub fn tended_valley() -> Valley {
   for k in [3, 1, 2] { valley.place_fan(open_meadow + 4 * k) }
   for cell in columns..columns + 10 { valley.lay_hedge(cell) }
   valley.cut_gap(first_hedge)
-  valley.clear(at(30, 8))
+  valley.remove(at(30, 8))
   valley.plant(open_meadow, :pear)
   valley.plant(at(33, 43), :peach)
   valley

@@ -10,7 +10,7 @@ pub table Tool | label: Str  | hint: Str {
   peach        | "Peach"     | "Peaches bear the most, and blossom lowest. Plant or graft one."
   apple        | "Apple"     | "Apples bear half as much as peaches, and blossom higher. Plant or graft one."
   pear         | "Pear"      | "Pears bear the least, and hold their blossom highest. Plant or graft one."
-  clear        | "Remove"    | "Click a fan or a fruit tree. Only an unharmed sapling can be replanted."
+  remove       | "Remove"    | "Click a fan or a fruit tree. Only an unharmed sapling can be replanted."
 }
 
 pub fn Tool.variety(self) -> Variety? { Variety.from_name(@name) }
@@ -45,7 +45,7 @@ pub fn Tool.apply(self, edit valley: Valley, cell: Cell) {
 
   // No other tree is changed, and none is lost unless it's dug up.
   claim every tree in old valley.trees {
-    valley.trees.has(tree) or ((self == :clear or is_grafting) and tree.cell == cell)
+    valley.trees.has(tree) or ((self == :remove or is_grafting) and tree.cell == cell)
   }
 
   match self {
@@ -55,7 +55,7 @@ pub fn Tool.apply(self, edit valley: Valley, cell: Cell) {
     :peach => plant_or_graft(edit valley, cell, :peach)
     :apple => plant_or_graft(edit valley, cell, :apple)
     :pear => plant_or_graft(edit valley, cell, :pear)
-    :clear => valley.clear(cell)
+    :remove => valley.remove(cell)
   }
 }
 

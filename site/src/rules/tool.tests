@@ -27,11 +27,11 @@ test "the three trees' tools are the only ones that have a variety" {
 
 test "digging up a grown tree gives no sapling, but digging up a sapling does" {
   var valley = Valley(1)
-  Tool.clear.apply(edit valley, low_peach)
+  Tool.remove.apply(edit valley, low_peach)
   expect valley.saplings == 8 and valley.trees.size == 64
   Tool.pear.apply(edit valley, low_peach)
   expect valley.saplings == 7 and valley.trees.size == 65
-  Tool.clear.apply(edit valley, low_peach)
+  Tool.remove.apply(edit valley, low_peach)
   expect valley.saplings == 8 and valley.trees.size == 64
 }
 
@@ -43,12 +43,12 @@ test "a sapling that the frost killed is lost if it's dug up that spring, but gi
   expect tree_in(early, at(57, 40))?.blossom == [0, 0, 0]
 
   var late = copy early
-  Tool.clear.apply(edit early, at(57, 40))
+  Tool.remove.apply(edit early, at(57, 40))
   expect early.saplings == 7
   early.step()
   late.step()
   expect early.saplings == 14 and late.saplings == 14
-  Tool.clear.apply(edit late, at(57, 40))
+  Tool.remove.apply(edit late, at(57, 40))
   expect late.saplings == 15
 }
 
@@ -159,13 +159,13 @@ test "a grafted sapling is dormant just if it was, and digging it up gives back 
   Tool.peach.apply(edit valley, cell)
   tool.apply(edit valley, cell)
   expect valley.saplings == 6 and tree_in(valley, cell) == grafted
-  Tool.clear.apply(edit valley, cell)
+  Tool.remove.apply(edit valley, cell)
   expect valley.saplings == 7
 }
 
 test "a grafted tree that has grown gives nothing back when it's dug up" {
   var valley = Valley(1)
-  for tool in [Tool.pear, Tool.clear] { tool.apply(edit valley, low_peach) }
+  for tool in [Tool.pear, Tool.remove] { tool.apply(edit valley, low_peach) }
   expect valley.saplings == 7
 }
 
@@ -298,8 +298,8 @@ fn Model.apply(edit self, tool: Tool, cell: Cell, cover: Cover) -> Refusal? {
     :peach => return @plant(cell, cover, :peach)
     :apple => return @plant(cell, cover, :apple)
     :pear => return @plant(cell, cover, :pear)
-    :clear => {
-      if here is none | some(:hedge(_)) { return :nothing_to_clear }
+    :remove => {
+      if here is none | some(:hedge(_)) { return :nothing_to_remove }
       if here is some(:sapling(_)) { @saplings += 1 }
       @things.retain(thing => thing.cell != cell)
     }

@@ -2,6 +2,7 @@
 import ./air { Air, Stirring, whole_share }
 import ./calendar { Phase, Tick, Weather, day_length, first_light }
 import ./crossing { is_lawful, through_sides }
+import ./enclosure { Region, intrusion, is_hedged_off }
 import ./farm
 import ./fans { most_fans }
 import ./flow
@@ -9,7 +10,6 @@ import ./grid { Cell }
 import ./land {
   Land, Plot, grown, hedge_height, hedges_in, is_graded, with_hedges, young_hedges_in,
 }
-import ./shelter { Region, intrusion, is_sheltered }
 import ./snapshot { Snapshot }
 import ./terrain { Terrain }
 import ./tree { Bough, Tree, Variety }

@@ -109,12 +109,12 @@ test "a fan keeps a hollow's air below a meter" {
   expect valley.air.deepest[cell] < meter
 }
 
-test "a fourth fan moves the first, and a fan that's cleared stops stirring" {
+test "a fourth fan moves the first, and a fan that's removed stops stirring" {
   var valley = empty_valley()
   for cell in [1010, 2010, 3010, 4010] { valley.place_fan(cell) }
   expect valley.fans == [2010, 3010, 4010] and valley.stirring[1010] == 0
 
-  valley.clear(3010)
+  valley.remove(3010)
   expect valley.fans == [2010, 4010] and valley.stirring[3010] == 0 and valley.stirring[4010] > 0
   expect valley.place_fan(0) fails Refusal.too_wet
 }
@@ -126,9 +126,9 @@ test "a tree needs soil, room and a sapling" {
   expect valley.plant(998, :pear) fails Refusal.no_room
   expect valley.plant(2000, :pear) fails Refusal.no_saplings
 
-  valley.clear(1003)
+  valley.remove(1003)
   expect not valley.trees.any(tree => tree.cell == 1003) and valley.saplings == 1
-  expect valley.clear(2000) fails Refusal.nothing_to_clear
+  expect valley.remove(2000) fails Refusal.nothing_to_remove
 }
 
 // What a peach sapling bears on a cover, or none if it can't be planted there.
@@ -159,15 +159,15 @@ test "a tree can't be planted a knight's move from a tree or a fan, but can be j
 test "a tree that has grown for one year is no longer a sapling to dig up" {
   var valley = empty_valley()
   valley.trees = [Tree(1000, :pear, age: 1)]
-  valley.clear(1000)
+  valley.remove(1000)
   expect valley.trees.is_empty() and valley.saplings == 8
 }
 
-test "clearing a tree leaves the fan that's beside it" {
+test "removing a tree leaves the fan that's beside it" {
   var valley = empty_valley()
   valley.plant(1000, :pear)
   valley.place_fan(1001)
-  valley.clear(1000)
+  valley.remove(1000)
   expect valley.trees.is_empty() and valley.fans == [1001]
 }
 
@@ -214,7 +214,7 @@ fn frost_of(liters: Int, cell: Cell) -> Air {
   for _ in 0..liters / 20 { air.form(land, 20) }
   air.form(land, liters % 20)
   air.record_frost()
-  air.clear(cell)
+  air.mix_away(cell)
   air
 }
 
@@ -262,7 +262,7 @@ test "a sapling that's planted in the morning can be dug up again" {
   valley.tick = calendar.sunrise
   valley.plant(1000, :peach)
   valley.step()
-  valley.clear(1000)
+  valley.remove(1000)
   expect valley.saplings == 8
 }
 
@@ -271,18 +271,18 @@ test "a frozen sapling can't be dug up and planted again in full blossom" {
   valley.saplings = 1
   valley.plant(1000, :peach)
   for _ in 0..each(1, 1000) { valley.trees[0].chill(9 * meter) }
-  valley.clear(1000)
+  valley.remove(1000)
   expect valley.plant(1000, :peach) fails Refusal.no_saplings
 }
 
 test "a tree that's dug up stays in that spring's figures, and leaves them in the next" {
   var valley = first_valley_at(1, tick: calendar.sunrise)
   bare = valley.trees.filter(tree => not tree.has_survived())
-  for tree in bare { valley.clear(tree.cell) }
+  for tree in bare { valley.remove(tree.cell) }
   expect bare.size == 7
   expect valley.harvest() == Harvest { trees: 65, survivors: 58, percent: 65, baskets: 562 }
 
-  valley.clear(at(30, 8))  // This is an unharmed apple.
+  valley.remove(at(30, 8))  // This is an unharmed apple.
   expect valley.harvest() == Harvest { trees: 65, survivors: 57, percent: 64, baskets: 550 }
 
   run_to(edit valley, 2, tick: 0)
@@ -293,9 +293,9 @@ test "a sapling that's given back leaves the figures at once, but a frozen one s
   var valley = empty_valley()
   for cell in [1000, 1010, 1020] { valley.plant(cell, :peach) }
   valley.trees[2].chill(meter)
-  valley.clear(1010)
+  valley.remove(1010)
   expect valley.harvest() == Harvest { trees: 2, survivors: 2, percent: 99, baskets: 8 }
-  valley.clear(1020)
+  valley.remove(1020)
   expect valley.harvest() == Harvest { trees: 2, survivors: 1, percent: 50, baskets: 4 }
 }
 
@@ -381,7 +381,7 @@ test "a hedge that's laid is young until the next spring, even where a grown one
   expect young_hedges_in(valley.land).is_empty() and valley.land[hedged].has_hedge
 }
 
-type Chore = plant(Variety) | fan | clear | cut | hedge
+type Chore = plant(Variety) | fan | remove | cut | hedge
 
 // The work is kept to a small patch, so that the chores get in each other's way.
 test "whatever the keeper does, no tree or fan ends up in a hedge" (chores: List<(Chore, u8)>) {
@@ -391,7 +391,7 @@ test "whatever the keeper does, no tree or fan ends up in a hedge" (chores: List
     match chore {
       :plant(variety) => valley.plant(cell, variety) catch _ {}
       :fan => valley.place_fan(cell) catch _ {}
-      :clear => valley.clear(cell) catch _ {}
+      :remove => valley.remove(cell) catch _ {}
       :cut => valley.cut_gap(cell) catch _ {}
       :hedge => valley.lay_hedge(cell) catch _ {}
     }

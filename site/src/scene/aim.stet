@@ -37,7 +37,7 @@ pub fn Aim.of(tool: Tool, valley: Valley, light: Light, point: Vec2) -> Aim {
     }
     :peach | :apple | :pear =>
       Aim.on(tree_through_fans(things) else open_ground(valley, things, point))
-    :clear =>
+    :remove =>
       Aim.on(tree_in_front(things) else fan_among(things) else open_ground(valley, things, point))
   }
 }

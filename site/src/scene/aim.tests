@@ -30,7 +30,7 @@ test "the shears go to a hedge from its top, and the spade to a tree from its cr
   expect cut is some(cell) and valley.land[cell].has_hedge
 
   tree = valley.trees[20].cell
-  expect target(valley, moonlit, :clear, foot_of(valley, tree) - vec2(0.5, 2.5)) == tree
+  expect target(valley, moonlit, :remove, foot_of(valley, tree) - vec2(0.5, 2.5)) == tree
 }
 
 test "a tree's tool goes to a tree from wherever the spade does, and otherwise to the ground" {
@@ -40,7 +40,7 @@ test "a tree's tool goes to a tree from wherever the spade does, and otherwise t
   for offset in [vec2(0, 0), vec2(1.5, -1.8), vec2(-1.5, -1.8), vec2(0, -3.6)] {
     point = foot_of(valley, pear) + offset
     expect target(valley, moonlit, tool, point) == pear
-      and target(valley, moonlit, :clear, point) == pear
+      and target(valley, moonlit, :remove, point) == pear
   }
 
   // No other crown is near this tree's foot.
@@ -53,8 +53,8 @@ test "the spade tells a fan's mast from the tree beside it" {
   var valley = Valley(1)
   tree = valley.trees[20].cell
   valley.place_fan(tree + 1)
-  expect target(valley, moonlit, :clear, foot_of(valley, tree) - vec2(0, 2)) == tree
-  expect target(valley, moonlit, :clear, foot_of(valley, tree + 1) - vec2(0, 5)) == tree + 1
+  expect target(valley, moonlit, :remove, foot_of(valley, tree) - vec2(0, 2)) == tree
+  expect target(valley, moonlit, :remove, foot_of(valley, tree + 1) - vec2(0, 5)) == tree + 1
 }
 
 // The points reach well into the sky, and past both sides.
@@ -162,7 +162,7 @@ fn View.changed_by(self, tool: Tool, point: Vec2) -> Int? {
   cell = try target(@valley, @light, tool, point)
   @figures.find_where(
     figure => cell_of(figure) == cell
-      and (is_tree(figure) or (figure.shape is :fan and tool == :clear))
+      and (is_tree(figure) or (figure.shape is :fan and tool == :remove))
   )
 }
 
@@ -207,7 +207,7 @@ test "Remove takes the tree or the fan that's pointed at, and never another" {
     front = view.foremost(point, _ => true)
     is_hedge = front is some(k) and view.figures[k].shape is :bush(_, _)
     seen = if is_hedge { view.foremost(point, figure => figure.shape is :fan) } else { front }
-    changed = view.changed_by(:clear, point)
+    changed = view.changed_by(:remove, point)
     if changed is some(thing) {
       is_in_gap = thing > (front else -1) and is_amid(paints[thing].crown, point)
       is_near_miss = front is none and paints[thing].is_near(point)

@@ -3,18 +3,18 @@ import gpu
 import graphics as g
 import shading as s { Rgb, Rgba, Vec2, exp, fract, mix, rgb, saturate, smoothstep, vec2 }
 import ./air_map { AirMap }
-import ./ground { Ground }
+import ./ground { Ground, sheet_options }
 import ./light { Light }
 import ./paint { billows }
 import ./picture
 
 // It's painted on the ground's own sheet, raised to the top of the cold air.
-pub fn draw(edit pass: g.RenderPass, land: Ground, air: AirMap, light: Light) {
+pub fn draw(edit pass: g.RenderPass, ground: Ground, air: AirMap, light: Light) {
   camera = pass.camera
   pass.draw_triangles(
-    land.sheet,
+    ground.sheet,
     gpu.Buffer.of([light]),
-    ground.sheet_options,
+    sheet_options,
     (knot, _) => s.Vertex {
       clip_position: camera.project(
         picture.project(knot.place, knot.height + air.at(knot.place).depth)

@@ -7,7 +7,7 @@ import ../rules/grid { columns }
 import ../rules/land { Land }
 import ../rules/valley { Spring, Valley }
 import ../rules/wind { Shelter }
-import ./ground { Ground }
+import ./ground { Ground, sheet_options }
 import ./light { Light }
 import ./picture
 
@@ -41,12 +41,12 @@ pub fn Tint.is_of(self, valley: Valley, spring: Spring) -> Bool {
   @spring == spring and @year == valley.year and @land == valley.land
 }
 
-pub fn Tint.draw(self, edit pass: g.RenderPass, land: Ground, light: Light) {
+pub fn Tint.draw(self, edit pass: g.RenderPass, ground: Ground, light: Light) {
   camera = pass.camera
   pass.draw_triangles(
-    land.sheet,
+    ground.sheet,
     gpu.Buffer.of([light]),
-    ground.sheet_options,
+    sheet_options,
     (knot, _) => s.Vertex {
       clip_position: camera.project(picture.project(knot.place, knot.height)),
       uv: knot.place,

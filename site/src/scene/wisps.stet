@@ -24,7 +24,7 @@ const trail: F32 = 1.3
 // `across` runs from -1 to 1 over the ribbon's width.
 data Ribbon { across: F32, strength: F32 }
 
-pub fn draw(edit pass: g.RenderPass, land: Ground, air: AirMap, light: Light) {
+pub fn draw(edit pass: g.RenderPass, ground: Ground, air: AirMap, light: Light) {
   camera = pass.camera
   color = fog.color(light) * 1.5
   pass.draw(
@@ -33,14 +33,14 @@ pub fn draw(edit pass: g.RenderPass, land: Ground, air: AirMap, light: Light) {
     wisp_count,
     :alpha,
     (corner, wisp) => {
-      (at, ribbon) = corner_of(wisp, corner, land, air, light.time)
+      (at, ribbon) = corner_of(wisp, corner, ground, air, light.time)
       (camera.project(at), ribbon)
     },
     (_, ribbon, _) => color.with_alpha(smoothstep(1.0, 0.0, ribbon.across.abs()) * ribbon.strength),
   )
 }
 
-fn corner_of(wisp: Size, corner: Size, land: Ground, air: AirMap, time: F32) -> (Vec2, Ribbon) {
+fn corner_of(wisp: Size, corner: Size, ground: Ground, air: AirMap, time: F32) -> (Vec2, Ribbon) {
   lives = time / lifetime_seconds + random(wisp)
   seed = (lives.to_int_clamped(0, 1_000_000) *% wisp_count +% wisp) *% 2
   start = vec2(random(seed) * F32(columns), random(seed +% 1) * F32(rows))
@@ -54,7 +54,7 @@ fn corner_of(wisp: Size, corner: Size, land: Ground, air: AirMap, time: F32) -> 
 
   across = F32(corner % 2) * 2.0 - 1.0
   side = (here.drift * vec2(1.0, picture.foreshortening)).normalize_or_zero().perpendicular()
-  center = picture.project(place, land.height_at(place) + here.depth)
+  center = picture.project(place, ground.height_at(place) + here.depth)
   meander = sin(along * 5.0 + age * 6.0 + F32(wisp)) * 0.16
   (center + side * (across * half_width + meander), Ribbon { across, strength: max(strength, 0.0) })
 }

@@ -71,17 +71,17 @@ pub fn Valley.step(edit self) {
   // However steep the ground is, it takes a real pool to top a hedge, and not just a film of air.
   claim every cell: Cell {
     if @land[cell].has_hedge and @air.depths[cell] > (old @air.depths)[cell] {
-      shelter.is_beside_pool(@land, old @air.depths, cell)
+      enclosure.is_beside_pool(@land, old @air.depths, cell)
     }
   }
 
   // Whatever way a hedge runs, nothing gets behind it while the air outside is below its top.
   claim every region: Region {
-    if not is_new_spring and is_sheltered(@land, was.air.depths, region) {
+    if not is_new_spring and is_hedged_off(@land, was.air.depths, region) {
       intrusion(@land, was.air.depths, @air.depths, @weather().degrees_at(@tick), region) <= 0
     }
   } by {
-    shelter.keeps_cold_out(@land, was.air.depths, @air, @weather().degrees_at(@tick), region)
+    enclosure.keeps_cold_out(@land, was.air.depths, @air, @weather().degrees_at(@tick), region)
   }
 
   // A living bough loses blossom just when the cold air at its own tree is deeper than it is high.

@@ -1,16 +1,16 @@
 // The keeper's work. Besides its own claims, each method has those on the type.
 part of valley
 
-pub table Refusal  | message: Str {
-  no_saplings      | "There are no saplings left. A good harvest earns more."
-  no_hedging       | "There's no hedging left until next spring."
-  no_soil          | "A fruit tree needs open soil."
-  no_room          | "There isn't room here."
-  too_wet          | "A fan can't stand in water."
-  no_hedge         | "There's no hedge here to cut."
-  nothing_to_clear | "There's no fruit tree or fan here."
-  same_variety     | "It's already that variety."
-  frosted          | "The frost has already lain where it would blossom. Graft it early next spring."
+pub table Refusal   | message: Str {
+  no_saplings       | "There are no saplings left. A good harvest earns more."
+  no_hedging        | "There's no hedging left until next spring."
+  no_soil           | "A fruit tree needs open soil."
+  no_room           | "There isn't room here."
+  too_wet           | "A fan can't stand in water."
+  no_hedge          | "There's no hedge here to cut."
+  nothing_to_remove | "There's no fruit tree or fan here."
+  same_variety      | "It's already that variety."
+  frosted           | "The frost has already lain where it would blossom. Graft it early next spring."
 }
 
 // These are distances between cells, squared.
@@ -100,7 +100,7 @@ fn Valley.is_vacant(self, cell: Cell) -> Bool { @land[cell].cover != :yard and n
 
 // Takes away the fan or digs up the tree that's in a cell. A sapling can be planted again, unless
 // the cold has touched it.
-pub fn Valley.clear(edit self, cell: Cell) {
+pub fn Valley.remove(edit self, cell: Cell) {
   claim succeeds == (old self).is_taken(cell) and not @is_taken(cell)
   claim if fails { identical(self, old self) }
   claim @land == old @land and @air == old @air and @best_baskets == old @best_baskets
@@ -113,7 +113,7 @@ pub fn Valley.clear(edit self, cell: Cell) {
     return
   }
 
-  position = @find_tree(cell) else fail Refusal.nothing_to_clear
+  position = @find_tree(cell) else fail Refusal.nothing_to_remove
   if @trees.remove(position).is_fresh() { @saplings += 1 } else { @uprooted += 1 }
 
   // Either a whole tree has left the figures, or the count is the same and no blossom was gained.
@@ -174,6 +174,6 @@ pub fn Valley.lay_hedge(edit self, cell: Cell) {
   if not @is_vacant(cell) { fail Refusal.no_room }
   if @hedging == 0 { fail Refusal.no_hedging }
   @hedging -= 1
-  @air.clear(cell)
+  @air.mix_away(cell)
   @land[cell] = Plot { ..@land[cell], has_hedge: true, is_young: true }
 }

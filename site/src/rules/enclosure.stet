@@ -9,7 +9,7 @@ import ./land { Land, hedge_height }
 pub type Region = List<Bool> where it.size == cell_count
 
 // Every way into the region is a hedge, and no air just outside stands above that hedge's top.
-pub spec fn is_sheltered(land: Land, depths: Depths, region: Region) -> Bool {
+pub spec fn is_hedged_off(land: Land, depths: Depths, region: Region) -> Bool {
   every inner: Cell {
     every outer: Cell {
       if region[inner] and not region[outer] and grid.share_a_side(inner, outer) {
@@ -53,7 +53,7 @@ pub proof fn keeps_cold_out(
   degrees: Degrees,
   region: Region,
 ) {
-  require is_lawful(land, before, air.currents) and is_sheltered(land, before, region)
+  require is_lawful(land, before, air.currents) and is_hedged_off(land, before, region)
   require every cell: Cell {
     air.depths[cell]
       <= before[cell] + through_sides(air.currents, cell) + land[cell].chill() * degrees
@@ -80,7 +80,7 @@ spec fn sent_south(currents: Currents, region: Region, end: Int) -> Int {
 
 // The cells before `end` can only have gained what they took from the region's later cells.
 proof fn gain_is_owed(land: Land, depths: Depths, currents: Currents, region: Region, end: Int) {
-  require is_lawful(land, depths, currents) and is_sheltered(land, depths, region)
+  require is_lawful(land, depths, currents) and is_hedged_off(land, depths, region)
   require 0 <= end <= cell_count
   claim gained(currents, region, end)
       + (if end > 0 and region[end - 1] { currents.eastward[end] } else { 0 })
@@ -102,7 +102,7 @@ proof fn nothing_enters(
   region: Region,
   cell: Cell,
 ) {
-  require is_lawful(land, depths, currents) and is_sheltered(land, depths, region)
+  require is_lawful(land, depths, currents) and is_hedged_off(land, depths, region)
   claim is_not_inward(cell > 0 and region[cell - 1], region[cell], currents.eastward[cell])
   claim is_not_inward(
     cell >= columns and region[cell - columns],
