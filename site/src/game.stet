@@ -62,7 +62,9 @@ pub fn advance(seconds: F64) {
 
 // A drag works on many cells, so this leaves it to `save_work` to save them.
 pub fn work(tool: Tool, cell: Cell) {
-  changes_nothing = tool == :hedge and @valley.land[cell].has_hedge
+  // Work that changes nothing mustn't be saved, since that could overwrite another tab's. Asking
+  // first spares a copy of the valley to compare with, and `apply` is proved to agree.
+  changes_nothing = tool.has_nothing_to_do(@valley, cell)
   tool.apply(edit @valley, cell)
   @last_worked = cell
   if not changes_nothing { @has_unsaved_work = true }

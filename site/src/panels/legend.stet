@@ -5,7 +5,7 @@ import ../rules/wind { lane_count, wind_in }
 import ../scene/tint
 
 pub view Legend(spring: Spring) {
-  live year = game.valley.year + Int(spring)
+  live year = game.valley.year + spring.years_ahead
 
   <div class="legend">
     <p>"{spring.label} ({@year}) · {wind_in(@year).label}"</p>

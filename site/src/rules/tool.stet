@@ -13,11 +13,31 @@ pub table Tool | label: Str  | hint: Str {
   remove       | "Remove"    | "Click a fan or a fruit tree. Only an unharmed sapling can be replanted."
 }
 
-pub fn Tool.variety(self) -> Variety? { Variety.from_name(@name) }
+// The variety that it plants or grafts.
+pub fn Tool.variety(self) -> Variety? {
+  // That's the one that it's named for, and no tool that's named for one is left out.
+  claim result == Variety.from_name(@name)
+
+  match self {
+    :peach => :peach
+    :apple => :apple
+    :pear => :pear
+    :cut | :hedge | :fan | :remove => none
+  }
+}
+
+// Laying a hedge where one stands isn't refused, but there's nothing to do.
+pub fn Tool.has_nothing_to_do(self, valley: Valley, cell: Cell) -> Bool {
+  self == :hedge and valley.land[cell].has_hedge
+}
 
 pub fn Tool.apply(self, edit valley: Valley, cell: Cell) {
   spec is_grafting = @variety() is not none and any tree in old valley.trees { tree.cell == cell }
   claim if fails { identical(valley, old valley) }
+  claim if succeeds {
+    identical(valley, old valley) == @has_nothing_to_do(old valley, cell)
+  }
+
   claim spares_trees(old valley.trees, valley.trees)
   claim is_grafting or keeps_varieties(old valley.trees, valley.trees)
 

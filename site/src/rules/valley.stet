@@ -143,9 +143,9 @@ pub fn Valley.wind(self) -> Wind { wind_in(@year) }
 
 pub fn Valley.shelter(self, cell: Cell) -> Shelter { @wind().shelter(@land, cell) }
 
-pub table Spring | label: Str {
-  this           | "This spring"
-  next           | "Next spring"
+pub table Spring | label: Str    | years_ahead: Int {
+  this           | "This spring" | 0
+  next           | "Next spring" | 1
 }
 
 // Each cell's shelter, with the hedges that stand now. By next spring the young ones will be grown.

@@ -73,25 +73,29 @@ pub fn FruitTree.paint(self, edit brush: Brush, seed: F32, fog: F32) {
 // string pulled tight round the boughs would enclose, so it takes in the gaps between them.
 pub fn FruitTree.distance_to(self, upright: Brush, seed: F32) -> F32 {
   brush = swayed(upright, seed)
-  var parts = List<Cluster>()
+
+  // The string rests on the clusters of blossom, or on the branches' joints where those stick out.
+  var clusters = List<Cluster>(), joints = List<Vec2>()
   for level in 0..bough_count {
     bough = @bough(level, seed)
-    for number in 0..clusters_per_bough { parts.push(bough.cluster(number, @spread, brush.light)) }
+    for number in 0..clusters_per_bough {
+      clusters.push(bough.cluster(number, @spread, brush.light))
+    }
+
     for side in [F32(-1), 1] {
       branch = bough.branch(side)
-      for center in [branch.root, branch.elbow, branch.end, branch.twig] {
-        parts.push(Cluster { center, radius: 0.0, life: 0.0 })
-      }
+      for joint in [branch.root, branch.elbow, branch.end, branch.twig] { joints.push(joint) }
     }
   }
 
-  // It's outside the string by as much as it's beyond every part, in any one direction.
+  // It's outside the string by as much as it's beyond them all, in any one direction.
   var from_crown = -F32.infinity()
   for turn in 0..string_sides {
     outward = direction(F32(turn) * 6.2832 / F32(string_sides))
     var beyond = F32.infinity()
-    for part in parts {
-      beyond = min(beyond, (brush.at - part.center).dot(outward) - part.radius)
+    for joint in joints { beyond = min(beyond, (brush.at - joint).dot(outward)) }
+    for cluster in clusters {
+      beyond = min(beyond, (brush.at - cluster.center).dot(outward) - cluster.radius)
     }
 
     from_crown = max(from_crown, beyond)
